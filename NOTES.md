@@ -1,0 +1,24 @@
+# Notes
+
+## Open questions
+- **Which way round is an upturned frame?** Tipped onto its back and over, it keeps its left at the
+  worker's left. Rolled end over end, it doesn't. So writers say which rail the worker then faces:
+  `{facing upturned}` is the front, and `{facing upturned back}` the back.
+- **Which side is the sofa's left?** It's taken to be the left of someone who faces its front, as in
+  "left-arm facing", and not of someone who sits on it.
+- **Should the way the worker faces change what flips?** A mirror swaps left and right from the
+  front, the back and below alike, so it doesn't. It decides which of the worker's hands a side of
+  the sofa is printed as.
+- **Does a distance that keeps its number need a width?** It's refused without one too, since
+  otherwise a misspelled handed part would go through without being swapped.
+
+## Rules that must always hold
+1. Mirroring twice gives me back my marked text, byte for byte.
+2. What I marked as fixed never flips, and what I didn't mark is never changed.
+3. Every marked side, turn and handed part becomes its opposite, whichever way the worker faces.
+4. A hole lands exactly at the mirror image of where it was, with no rounding, and never off the
+   side of its part. If its edge is fixed, it's still measured from that edge.
+5. A distance on a part with no known width is refused, and refused instructions write nothing.
+6. I'm told of every direction word that nobody marked.
+
+## Other rules

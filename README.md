@@ -1,0 +1,3 @@
+# opposite-hand
+
+Rewrites marked assembly instructions for the mirror-image product.
