@@ -55,7 +55,7 @@ pub proof fn rest_of_rest(total: Fraction, first: Fraction, rest: Fraction, back
   lowest_terms_are_unique(back, first)
 }
 
-fn divide(number: Nat, divisor: Nat) -> big.NatDivision {
+pub fn divide(number: Nat, divisor: Nat) -> big.NatDivision {
   number.div_rem(divisor) else panic("a denominator and its factors are never zero")
 }
 
