@@ -1,0 +1,94 @@
+// What a writer can put between braces.
+import ./direction { Direction, View }
+import ./length { Length }
+
+pub type Mark =
+  | direction(Direction)  // {left}
+  | fixed(Text)           // {fixed right angle}
+  | part(Text)            // {part LA-100}
+  | distance(Distance)    // {3 1/2 in from the fixed left edge of the front rail}
+  | facing(View)          // {facing back}
+  | pair(Text, Text)      // {pair LA-100 | RA-100}
+  | width(Text, Length)   // {width front rail = 72 in}
+
+pub type EdgeNoun = edge | end | side
+
+pub data Distance { length: Length, edge: Direction, noun: EdgeNoun, part: Text }
+
+pub table Malformed | message: Str {
+  unknown           | "this isn't a direction or any other mark that I know"
+  distance          | `write a distance as {3 1/2 in from the [fixed] [sofa] left edge of the PART}`
+  length            | "write a length as 12 3/8 in, 314.5 mm or 31 cm"
+  facing            | "the worker can be facing front, back, upturned or upturned back"
+  pair              | `write a pair as {pair ONE PART | THE OTHER}`
+  width             | `write a width as {width PART = 72 1/2 in}`
+  name              | "a part's name can't be empty, or have | or = in it"
+}
+
+// Reads what's between the braces.
+pub fn parse(inside: Str) -> Mark {
+  body = inside.words().list().join(" ")
+  if body.get(0) is some(first) and first.is_digit() { return :distance(parse_distance(body)) }
+
+  match body.cut(' ') {
+    ("fixed", some(words)) => match direction.parse(body) {
+      // The sofa's side isn't printed as it's written, even if it never flips.
+      some(found) if found.heading is :sofa(_) => :direction(found)
+      else => :fixed(words)
+    }
+    ("part", some(name)) => :part(parse_name(name))
+    ("facing", some(label)) => {
+      :facing(View.all.first_where(view => view.label == label) else fail Malformed.facing)
+    }
+    ("pair", some(names)) => {
+      (one, some(other)) = names.cut('|') else fail Malformed.pair
+      :pair(parse_name(one), parse_name(other))
+    }
+    ("width", some(statement)) => {
+      (name, some(width)) = statement.cut('=') else fail Malformed.width
+      :width(parse_name(name), parse_length(width))
+    }
+    else => :direction(direction.parse(body) else fail Malformed.unknown)
+  }
+}
+
+// The mark's one spelling, with its braces.
+pub fn Mark.text(self) -> Text {
+  body = match self {
+    :direction(marked) => marked.text()
+    :fixed(words) => "fixed {words}"
+    :part(name) => "part {name}"
+    :distance(distance) => distance.phrase(distance.edge.text())
+    :facing(view) => "facing {view.label}"
+    :pair(one, other) => "pair {one} | {other}"
+    :width(name, width) => "width {name} = {width.text()}"
+  }
+
+  "\{{body}}"
+}
+
+pub fn Distance.phrase(self, edge: Str) -> Text {
+  "{@length.text()} from the {edge} {@noun.name} of the {@part}"
+}
+
+fn parse_distance(body: Str) -> Distance {
+  (amount, some(origin)) = body.cut_text(" from the ") else fail Malformed.distance
+  (named_edge, some(part)) = origin.cut_text(" of the ") else fail Malformed.distance
+  (side, some(noun)) = named_edge.cut_last(' ') else fail Malformed.distance
+  edge = direction.parse(side) else fail Malformed.distance
+  if edge.heading is :worker(word) and not word.opposites.names_side { fail Malformed.distance }
+
+  Distance {
+    length: parse_length(amount),
+    edge,
+    noun: EdgeNoun.from_name(noun) else fail Malformed.distance,
+    part: parse_name(part),
+  }
+}
+
+fn parse_length(text: Str) -> Length { length.parse(text.trim()) else fail Malformed.length }
+
+fn parse_name(text: Str) -> Text {
+  if text.is_blank() or text.has('|') or text.has('=') { fail Malformed.name }
+  text.trim()
+}
