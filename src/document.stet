@@ -1,0 +1,81 @@
+// Splits marked text into prose and marks, and puts it back together byte for byte.
+import ./mark { Mark }
+
+// Both count from 1, and a column counts characters.
+pub data Place { line: Int, column: Int }
+
+pub type Content =
+  | prose(Text)  // It never goes past the end of its line.
+  | brace(Char)  // It's written doubled.
+  | mark(Mark)
+
+pub data Piece { place: Place, content: Content }
+
+// Something to tell the writer about their text.
+pub data Remark { place: Place, message: Text }
+
+pub data Refused { reasons: List<Remark> }
+
+type Unreadable { message: Text }
+
+const braces = ascii_set(`{}`)
+
+// Fails with the first mistake on every line that has one.
+pub fn read(text: Str) -> List<Piece> {
+  var pieces = List<Piece>(), reasons = List<Remark>()
+  var rest = text, line_number = 0
+  while not rest.is_empty() {
+    line_size = if rest.find('\n') is some(at) { at + 1 } else { rest.size }
+    line_number += 1
+    read_line(rest[..line_size], line_number, edit pieces) catch reason { reasons.push(reason) }
+    rest = rest[line_size..]
+  }
+
+  if not reasons.is_empty() { fail Refused { reasons } }
+  pieces
+}
+
+pub fn write(pieces: [Piece]) -> Text {
+  var text = ""
+  for piece in pieces {
+    match piece.content {
+      :prose(prose) => text.add(prose)
+      :brace(brace) => text.add("{brace}{brace}")
+      :mark(marked) => text.add(marked.text())
+    }
+  }
+
+  text
+}
+
+fn read_line(line: Str, line_number: Int, edit pieces: List<Piece>) {
+  var rest = line, place = Place { line: line_number, column: 1 }
+  while not rest.is_empty() {
+    (content, size) = read_first(rest) catch e { fail Remark { place, message: e.message } }
+    pieces.push(Piece { place, content })
+    place.column += rest[..size].char_count()
+    rest = rest[size..]
+  }
+}
+
+// Returns what the text begins with, and how many bytes that takes.
+fn read_first(text: Str) -> (Content, Int) {
+  prose_size = text.bytes.find_in(braces) else text.size
+  if prose_size > 0 { return (:prose(text[..prose_size]), prose_size) }
+  if text.starts_with(`{{`) or text.starts_with(`}}`) { return (:brace(Char(text[0])), 2) }
+  if text.starts_with("}") {
+    fail Unreadable { message: "this } closes no mark; write }} for a brace" }
+  }
+
+  (inside, after) = text[1..].cut('}')
+  if after is none or inside.has('{') {
+    fail Unreadable { message: `this mark isn't closed on its line; write {{ for a brace` }
+  }
+
+  size = inside.size + 2
+  marked = mark.parse(inside) catch e { fail Unreadable { message: "{text[..size]}: {e.message}" } }
+
+  // A mirrored mark has no memory of its spelling, so 6/8 would come back as 3/4.
+  if marked.text() != text[..size] { fail Unreadable { message: "write this as {marked.text()}" } }
+  (:mark(marked), size)
+}

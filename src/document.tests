@@ -1,0 +1,48 @@
+fn reasons_for(text: Str) -> List<Text> {
+  _ = read(text) catch e {
+    return e.reasons.map(reason => "{reason.place.line}:{reason.place.column}: {reason.message}")
+  }
+
+  []
+}
+
+table Fragment    | text: Str {
+  word            | "é left"
+  line_feed       | "\n"
+  carriage_return | "\r"
+  byte_order_mark | "\u{feff}"
+  open            | `{`
+  close           | `}`
+  bare            | "Right"
+  direction       | `{Left}`
+  distance        | `{1 1/2 in from the fixed left edge of the rail}`
+}
+
+test "whatever is read is written back byte for byte" (fragments: List<Fragment>) {
+  text = fragments.map(fragment => fragment.text).join("")
+  pieces = read(text) catch _ {
+    expect fragments.has(:open) or fragments.has(:close)
+    return
+  }
+
+  expect write(pieces) == text
+}
+
+test "doubled braces aren't a mark" {
+  expect read(`{{left}}`).map(piece => piece.content) == [:brace('{'), :prose("left"), :brace('}')]
+}
+
+test "each line's mistake is reported where it is" {
+  expect reasons_for("é \{left\nright}\n\{a \{left}\n\{left} \{lfet}") == [
+    `1:3: this mark isn't closed on its line; write {{ for a brace`,
+    `2:6: this } closes no mark; write }} for a brace`,
+    `3:1: this mark isn't closed on its line; write {{ for a brace`,
+    `4:8: {lfet}: this isn't a direction or any other mark that I know`,
+  ]
+}
+
+test "a spelling that couldn't be restored is refused, with the one to use" {
+  expect reasons_for(each(`{lEft}`, `{ left }`)) == [`1:1: write this as {left}`]
+  expect reasons_for(`{1-6/8 in from the left edge of the rail}`)
+    == [`1:1: write this as {1 3/4 in from the left edge of the rail}`]
+}
