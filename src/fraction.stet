@@ -42,6 +42,14 @@ pub fn Fraction.minus(self, other: Fraction) -> Fraction? {
   Fraction(difference, @denominator.mul(other.denominator))
 }
 
+pub proof fn rest_is_at_most_total(total: Fraction, first: Fraction, rest: Fraction) {
+  require add_up_to(first, rest, total)
+  claim rest.is_at_most(total)
+
+  spec gap = total.top() * rest.bottom() - rest.top() * total.bottom()
+  prove gap * first.bottom() == first.top() * (rest.bottom() * total.bottom())
+}
+
 // Taking the rest away from the total gives back the very fraction that was taken away at first.
 pub proof fn rest_of_rest(total: Fraction, first: Fraction, rest: Fraction, back: Fraction) {
   require add_up_to(first, rest, total), add_up_to(rest, back, total)
