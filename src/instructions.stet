@@ -1,0 +1,95 @@
+// A whole set of instructions, which has been checked and can be mirrored.
+import ./document { Piece, Refused, Remark }
+import ./mirror
+import ./parts { Parts }
+
+pub type Instructions {
+  pub readonly pieces: List<Piece>,
+  pub readonly known: Parts,
+  image: List<Piece>,
+}
+  claim @image.size == @pieces.size
+  claim every i in 0..@pieces.size { is_image(@pieces[i], @image[i], @known) }
+
+spec fn is_image(original: Piece, image: Piece, known: Parts) -> Bool {
+  :mark(before) = original.content else return image == original
+  mirror.has_image(before, known)
+    and image.content is :mark(after)
+    and mirror.is_image(before, after, known)
+}
+
+// Each stage reports all of its mistakes. The next doesn't run, since it would only report their
+// consequences.
+pub fn read(text: Str) -> Instructions {
+  pieces = document.read(text)
+  known = declared_parts(pieces)
+  image = mirror_pieces(pieces, known)
+  Instructions { pieces, known, image }
+}
+
+pub fn Instructions.mirrored_text(self) -> Text {
+  text = document.write(@image)
+
+  // The proofs are about marks, and not about how they're spelled, so this checks the text too.
+  reread = read(text) catch _ { panic("the mirrored instructions can't be read") }
+  if document.write(reread.image) != document.write(@pieces) {
+    panic("mirroring twice doesn't restore the instructions")
+  }
+
+  text
+}
+
+fn declared_parts(pieces: [Piece]) -> Parts {
+  var known = Parts(), reasons = List<Remark>()
+  for piece in pieces {
+    declare(edit known, piece) catch e {
+      reasons.push(Remark { place: piece.place, message: e.message() })
+    }
+  }
+
+  if not reasons.is_empty() { fail Refused { reasons } }
+  known
+}
+
+fn declare(edit known: Parts, piece: Piece) {
+  match piece.content {
+    :mark(:pair(one, other)) => known.add_pair(one, other)
+    :mark(:width(name, width)) => known.add_width(name, width)
+    else => {}
+  }
+}
+
+fn mirror_pieces(pieces: [Piece], known: Parts) -> List<Piece> {
+  claim succeeds == every piece in pieces { has_image(piece, known) }
+  claim if succeeds {
+    result.size == pieces.size
+      and every i in 0..pieces.size { is_image(pieces[i], result[i], known) }
+  }
+
+  var image = List<Piece>(), reasons = List<Remark>()
+  for at, piece in pieces {
+    invariant reasons.is_empty() == every i in 0..at { has_image(pieces[i], known) }
+    invariant if reasons.is_empty() {
+      image.size == at and every i in 0..at { is_image(pieces[i], image[i], known) }
+    }
+
+    image.push(mirror_piece(piece, known)) catch e {
+      reasons.push(Remark { place: piece.place, message: e.message() })
+    }
+  }
+
+  if not reasons.is_empty() { fail Refused { reasons } }
+  image
+}
+
+spec fn has_image(piece: Piece, known: Parts) -> Bool {
+  if piece.content is :mark(original) { mirror.has_image(original, known) } else { true }
+}
+
+fn mirror_piece(piece: Piece, known: Parts) -> Piece {
+  claim succeeds == has_image(piece, known)
+  claim if succeeds { is_image(piece, result, known) }
+
+  :mark(original) = piece.content else return piece
+  Piece { place: piece.place, content: :mark(mirror.of_mark(original, known)) }
+}

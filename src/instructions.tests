@@ -1,0 +1,73 @@
+fn mirrored(text: Str) -> Text { read(text).mirrored_text() }
+
+test "only the marks change" {
+  expect mirrored("") == ""
+  expect mirrored("\u{feff}Go \{Left},\r\n\tnot left é \{\{left}} \{fixed left}")
+    == "\u{feff}Go \{Right},\r\n\tnot left é \{\{left}} \{fixed left}"
+}
+
+test "a declaration may come after its use" {
+  declarations = ` {width RA = 9 in} {pair LA | RA}`
+  expect mirrored(`{part LA} {1/2 in from the fixed left edge of the LA}` + declarations)
+    == `{part RA} {8 1/2 in from the fixed left edge of the RA}` + declarations
+}
+
+test "every mark that can't be mirrored is reported" {
+  expect read("\{part leg}\nDrill \{1/2 in from the fixed left end of the slat}") fails Refused {
+    reasons: [
+      Remark { place: document.Place { line: 1, column: 1 }, .. },
+      Remark { place: document.Place { line: 2, column: 7 }, .. },
+    ],
+  }
+
+  expect read(`{width a = 1 in} {width a = 2 in} {pair a | a}`) fails Refused { reasons: [_, _] }
+}
+
+// The model builds a sofa in sixteenths of an inch, reflects the sofa, and describes each of the
+// two.
+type Step =
+  | drill(position: u16, is_from_left: Bool, is_edge_fixed: Bool)
+  | reach(is_left: Bool)
+  | fit_arm(is_left: Bool)
+  | tighten
+  | walk_around
+
+fn inches(sixteenths: Int) -> Text {
+  whole = sixteenths / 16
+  rest = sixteenths % 16
+  proper = "{rest / rest.gcd(16)}/{16 / rest.gcd(16)}"
+  if rest == 0 { "{whole} in" } else if whole == 0 { "{proper} in" } else { "{whole} {proper} in" }
+}
+
+fn hand(is_left: Bool) -> Str {
+  if is_left { "left" } else { "right" }
+}
+
+fn describe(step: Step, width: Int, is_reflected: Bool) -> Text {
+  match step {
+    :drill(position, is_from_left, is_edge_fixed) => {
+      designed = Int(position) % (width + 1)
+      hole = if is_reflected { width - designed } else { designed }
+      uses_left = if is_edge_fixed { is_from_left } else { is_from_left != is_reflected }
+      tape = inches(if uses_left { hole } else { width - hole })
+      fixed = if is_edge_fixed { "fixed " } else { "" }
+      "Drill \{{tape} from the {fixed}{hand(uses_left)} end of the rail}."
+    }
+    :reach(is_left) => "Reach to the \{sofa {hand(is_left != is_reflected)}}."
+    :fit_arm(is_left) => "Fit the \{part {hand(is_left != is_reflected)} arm}."
+    :tighten => `Turn it {fixed clockwise} until no play is left.`
+    :walk_around => `{facing back}`
+  }
+}
+
+fn sheet(steps: [Step], width: Int, is_reflected: Bool) -> Text {
+  "\{pair left arm | right arm} \{width rail = {inches(width)}} \{facing front}\n"
+    + steps.map(step => describe(step, width, is_reflected)).join("\n")
+}
+
+test "the mirrored instructions describe the reflected sofa" (steps: List<Step>, width: u16) {
+  original = sheet(steps, width, false)
+  reflected = sheet(steps, width, true)
+  expect mirrored(original) == reflected
+  expect mirrored(reflected) == original
+}
