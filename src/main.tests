@@ -1,0 +1,64 @@
+// These tests run the real main on a simulated machine.
+import server/scenarios {
+  CommandResult, check_all_or_nothing, check_concurrent, read_file, run_command, write_file,
+}
+
+const left_arm: Str = embed "../examples/left-arm.txt"
+const right_arm: Str = embed "../examples/right-arm.txt"
+
+fn with_tool(scene: fn()) {
+  scenarios.run(
+    main,
+    autostart: false,
+    files: [("left", left_arm), ("right", right_arm), ("old", "old")],
+    scene,
+  )
+}
+
+test "each example mirrors to the other" with scenarios {
+  with_tool(() => {
+    expect run_command("mirror left") == CommandResult { stdout: right_arm }
+    expect run_command("mirror -", input: right_arm) == CommandResult { stdout: left_arm }
+    expect run_command("mirror left -o old") == CommandResult {}
+    expect read_file("old") == right_arm
+  })
+}
+
+test "a distance with no known width is refused, and nothing is written" with scenarios {
+  with_tool(() => {
+    input = "Go \{left}.\nDrill \{1/2 in from the fixed left end of the slat}.\n"
+    for command in ["mirror -", "mirror - -o old"] {
+      expect run_command(command, input: input) == CommandResult {
+        exit_code: 1,
+        stderr: "-:2:7: error: \"slat\" has no known width; declare \{width slat = ...}\n",
+      }
+    }
+
+    expect read_file("old") == "old"
+  })
+}
+
+test "the input is never overwritten" with scenarios {
+  with_tool(() => {
+    expect run_command("mirror left -o ./left").exit_code == 2
+    expect read_file("left") == left_arm
+  })
+}
+
+test "input that can't be read exits with 2" with scenarios {
+  with_tool(() => {
+    write_file("binary", [0xff, 0xfe])
+    expect run_command("mirror binary")
+      == CommandResult { exit_code: 2, stderr: "opposite-hand: the input isn't UTF-8 text\n" }
+    expect run_command("mirror x")
+      == CommandResult { exit_code: 2, stderr: "opposite-hand: \"x\": no such file or folder\n" }
+  })
+}
+
+test "whatever fails, the output is the old file or the new one" with scenarios {
+  with_tool(() => check_all_or_nothing("mirror left -o old"))
+}
+
+test "two runs that write one file don't mix their output" with scenarios {
+  with_tool(() => check_concurrent("mirror left -o old", "mirror right -o old"))
+}
