@@ -4,6 +4,10 @@ import ./mark { Mark }
 // Both count from 1, and a column counts characters.
 pub data Place { line: Int, column: Int }
 
+pub fn Place.after(self, characters: Int) -> Place {
+  Place { ..self, column: @column + characters }
+}
+
 pub type Content =
   | prose(Text)  // It never goes past the end of its line.
   | brace(Char)  // It's written doubled.
@@ -53,7 +57,7 @@ fn read_line(line: Str, line_number: Int, edit pieces: List<Piece>) {
   while not rest.is_empty() {
     (content, size) = read_first(rest) catch e { fail Remark { place, message: e.message } }
     pieces.push(Piece { place, content })
-    place.column += rest[..size].char_count()
+    place = place.after(rest[..size].char_count())
     rest = rest[size..]
   }
 }

@@ -2,13 +2,15 @@
 import cli
 import io
 import ./document { Refused, Remark }
-import ./instructions
+import ./instructions { Instructions }
+import ./unmarked
 
 const program = "opposite-hand"
 
 // Rewrites marked assembly instructions for the mirror-image product.
 type Command =
   | mirror(file: cli.FileOrDash, Output)  // write the marked text for the opposite hand
+  | check(file: cli.FileOrDash)           // list what nobody marked, and exit with 1 if there's any
 
 data Output {
   out: cli.File?,  // write to this file, and not to standard output
@@ -37,7 +39,7 @@ fn main() -> u8 {
 
 fn Command.input(self) -> cli.FileOrDash {
   match self {
-    :mirror(file, _) => file
+    :mirror(file, _) | :check(file) => file
   }
 }
 
@@ -49,7 +51,15 @@ fn run(command: Command) -> u8 {
 
   original = instructions.read(read_input(command.input()))
   match command {
-    :mirror(file, output) => write_output(original.mirrored_text(), output, file)
+    :mirror(file, output) => {
+      for warning in warnings(original, file) { io.print_error(warning) }
+      write_output(original.mirrored_text(), output, file)
+    }
+    :check(file) => {
+      listing = warnings(original, file).map(warning => "{warning}\n").join("")
+      write_output(listing, Output { out: none }, file)
+      if not listing.is_empty() { return 1 }
+    }
   }
 
   0
@@ -68,6 +78,10 @@ fn write_output(text: Str, output: Output, input: cli.FileOrDash) {
   }
 
   io.save_or_print(output.out?.path(), add => add(text))
+}
+
+fn warnings(original: Instructions, file: cli.FileOrDash) -> List<Text> {
+  unmarked.find(original).map(remark => located(file, "warning", remark))
 }
 
 // It's in the form that compilers use, so that an editor can jump to the place.

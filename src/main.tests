@@ -27,7 +27,7 @@ test "each example mirrors to the other" with scenarios {
 test "a distance with no known width is refused, and nothing is written" with scenarios {
   with_tool(() => {
     input = "Go \{left}.\nDrill \{1/2 in from the fixed left end of the slat}.\n"
-    for command in ["mirror -", "mirror - -o old"] {
+    for command in ["mirror -", "mirror - -o old", "check -"] {
       expect run_command(command, input: input) == CommandResult {
         exit_code: 1,
         stderr: "-:2:7: error: \"slat\" has no known width; declare \{width slat = ...}\n",
@@ -35,6 +35,17 @@ test "a distance with no known width is refused, and nothing is written" with sc
     }
 
     expect read_file("old") == "old"
+  })
+}
+
+test "unmarked words are listed, and only check fails for them" with scenarios {
+  with_tool(() => {
+    input = "Go \{left},\nthen right."
+    warning = "-:2:6: warning: unmarked direction \"right\"\n"
+    expect run_command("mirror -", input: input)
+      == CommandResult { stdout: "Go \{right},\nthen right.", stderr: warning }
+    expect run_command("check -", input: input) == CommandResult { exit_code: 1, stdout: warning }
+    expect run_command("check left") == CommandResult {}
   })
 }
 

@@ -26,6 +26,11 @@ pub fn Parts.new() -> Parts { Parts { partners: Map(), widths: Map() } }
 
 pub fn Parts.is_handed(self, name: Str) -> Bool { @partners.has(name) }
 
+// The different sizes of the handed parts' names, in bytes, with the longest first.
+pub fn Parts.handed_name_sizes(self) -> List<Int> {
+  Set.of(@partners.map((name, _) => name.size)).keys().sorted().reversed()
+}
+
 // The part that takes this one's place in the mirror image, which is itself if it isn't handed.
 pub fn Parts.opposite(self, name: Str) -> Text {
   claim (result != name) == @is_handed(name)

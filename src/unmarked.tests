@@ -1,0 +1,43 @@
+fn listed(text: Str) -> List<Text> {
+  find(instructions.read(text))
+    .map(remark => "{remark.place.line}:{remark.place.column} {remark.message}")
+}
+
+test "every word that could be marked is listed when it isn't" {
+  word = direction.Word {
+    opposites: each(direction.Opposites.all),
+    side: each(direction.Side.all),
+    casing: each(direction.Casing.all),
+  }.text()
+
+  expect listed("é “{word}”") == ["1:4 unmarked direction \"{word.cut('-').0}\""]
+  expect listed("\{{word}} \{fixed {word}}") == []
+}
+
+test "words are found beside marks, hyphens and digits, and in other spellings" {
+  expect listed("\{left}/right\r\ncounter-clockwise LH2 Anticlockwise \{\{left}}") == [
+    `1:8 unmarked direction "right"`,
+    `2:9 unmarked direction "clockwise"`,
+    `2:19 unmarked direction "LH"`,
+    `2:23 unmarked direction "Anticlockwise"`,
+    `2:39 unmarked direction "left"`,
+  ]
+}
+
+test "longer words, and directions that a mirror doesn't change, aren't listed" {
+  expect listed("upright bright cleft leftover rafter leftö front top up") == []
+}
+
+test "a direction in a measured part's name is listed unless the part is paired" {
+  text = `{1 in from the top edge of the left post} {width left post = 2 in}`
+  expect listed(text) == [`1:32 unmarked direction "left"`]
+  expect listed(text + `{pair left post | right post}`) == []
+}
+
+test "a paired part that isn't marked is listed" {
+  expect listed("\{pair A-1 | B 22}\nA-1, left, B 22 \{part A-1} A-10 XA-1 A-é") == [
+    `2:1 unmarked handed part "A-1"`,
+    `2:6 unmarked direction "left"`,
+    `2:12 unmarked handed part "B 22"`,
+  ]
+}
