@@ -18,10 +18,10 @@ spec fn is_image(original: Piece, image: Piece, known: Parts) -> Bool {
     and mirror.is_image(before, after, known)
 }
 
-// Each stage reports all of its mistakes. The next doesn't run, since it would only report their
-// consequences.
+// It stops at the first stage that finds mistakes, since the next would report their consequences.
 pub fn read(text: Str) -> Instructions {
   pieces = document.read(text)
+  check_facing(pieces)
   known = declared_parts(pieces)
   image = mirror_pieces(pieces, known)
   Instructions { pieces, known, image }
@@ -37,6 +37,18 @@ pub fn Instructions.mirrored_text(self) -> Text {
   }
 
   text
+}
+
+// Nobody could tell which hand a side of the sofa is on without knowing what the worker faces.
+fn check_facing(pieces: [Piece]) {
+  for piece in pieces {
+    :mark(marked) = piece.content else continue
+    if marked is :facing(_) { return }
+    if marked.names_sofa_side() {
+      message = `say what the worker faces before naming a side of the sofa, as in {facing front}`
+      fail Refused { reasons: [Remark { place: piece.place, message }] }
+    }
+  }
 }
 
 fn declared_parts(pieces: [Piece]) -> Parts {

@@ -23,6 +23,12 @@ test "every mark that can't be mirrored is reported" {
   expect read(`{width a = 1 in} {width a = 2 in} {pair a | a}`) fails Refused { reasons: [_, _] }
 }
 
+test "a side of the sofa is refused until the worker's facing is known" {
+  side = each(`{sofa left}`, `{fixed sofa left}`, `{1 in from the sofa left end of the a}`)
+  expect read(side + `{facing back} {width a = 2 in}`) fails Refused { reasons: [_] }
+  _ = read(`{facing back} {width a = 2 in}` + side)
+}
+
 // The model builds a sofa in sixteenths of an inch, reflects the sofa, and describes each of the
 // two.
 type Step =

@@ -3,6 +3,7 @@ import cli
 import io
 import ./document { Refused, Remark }
 import ./instructions { Instructions }
+import ./sheet
 import ./unmarked
 
 const program = "opposite-hand"
@@ -10,6 +11,7 @@ const program = "opposite-hand"
 // Rewrites marked assembly instructions for the mirror-image product.
 type Command =
   | mirror(file: cli.FileOrDash, Output)  // write the marked text for the opposite hand
+  | print(file: cli.FileOrDash, Output)   // write the sheet that a worker reads, with no marks
   | check(file: cli.FileOrDash)           // list what nobody marked, and exit with 1 if there's any
 
 data Output {
@@ -39,7 +41,7 @@ fn main() -> u8 {
 
 fn Command.input(self) -> cli.FileOrDash {
   match self {
-    :mirror(file, _) | :check(file) => file
+    :mirror(file, _) | :print(file, _) | :check(file) => file
   }
 }
 
@@ -55,6 +57,7 @@ fn run(command: Command) -> u8 {
       for warning in warnings(original, file) { io.print_error(warning) }
       write_output(original.mirrored_text(), output, file)
     }
+    :print(file, output) => write_output(sheet.text(original), output, file)
     :check(file) => {
       listing = warnings(original, file).map(warning => "{warning}\n").join("")
       write_output(listing, Output { out: none }, file)

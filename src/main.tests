@@ -5,6 +5,7 @@ import server/scenarios {
 
 const left_arm: Str = embed "../examples/left-arm.txt"
 const right_arm: Str = embed "../examples/right-arm.txt"
+const right_arm_sheet: Str = embed "../examples/right-arm-sheet.txt"
 
 fn with_tool(scene: fn()) {
   scenarios.run(
@@ -24,10 +25,16 @@ test "each example mirrors to the other" with scenarios {
   })
 }
 
+test "the example is printed for the worker" with scenarios {
+  with_tool(() => {
+    expect run_command("print right") == CommandResult { stdout: right_arm_sheet }
+  })
+}
+
 test "a distance with no known width is refused, and nothing is written" with scenarios {
   with_tool(() => {
     input = "Go \{left}.\nDrill \{1/2 in from the fixed left end of the slat}.\n"
-    for command in ["mirror -", "mirror - -o old", "check -"] {
+    for command in ["mirror -", "mirror - -o old", "check -", "print -"] {
       expect run_command(command, input: input) == CommandResult {
         exit_code: 1,
         stderr: "-:2:7: error: \"slat\" has no known width; declare \{width slat = ...}\n",

@@ -67,6 +67,14 @@ pub fn Mark.text(self) -> Text {
   "\{{body}}"
 }
 
+pub fn Mark.names_sofa_side(self) -> Bool {
+  match self {
+    :direction(marked) => marked.heading is :sofa(_)
+    :distance(distance) => distance.edge.heading is :sofa(_)
+    :fixed(_) | :part(_) | :facing(_) | :pair(_, _) | :width(_, _) => false
+  }
+}
+
 pub fn Distance.phrase(self, edge: Str) -> Text {
   "{@length.text()} from the {edge} {@noun.name} of the {@part}"
 }

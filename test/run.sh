@@ -11,3 +11,7 @@ set -e
 step='Fit {part RA} {sofa right}, {60 1/8 in from the fixed left end of the RA}.'
 test "$(grep -cF "$step" right.txt)" = 50000
 cat right.txt | "$PROGRAM" mirror - | cmp - left.txt
+
+"$PROGRAM" check right.txt
+"$PROGRAM" print right.txt > sheet.txt
+test "$(tail -n 1 sheet.txt)" = '50000. Fit RA left, 60 1/8 in from the left end of the RA.'
