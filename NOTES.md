@@ -22,3 +22,12 @@
 6. I'm told of every direction word that nobody marked.
 
 ## Other rules
+- Pairs and widths hold for the whole file, wherever they're declared. One may be repeated, but not
+  contradicted.
+- A part is in at most one pair, and the two share a width.
+- Part names are compared exactly, capitals included, and can't contain `|` or `=`.
+- A metric length with no exact decimal is written as a fraction, as in `3 1/3 mm`.
+- Mistakes are reported a kind at a time: malformed marks (the first on each line), a missing facing,
+  contradictory declarations, and then marks that can't be mirrored.
+- Input is UTF-8. Line endings and a byte-order mark are kept.
+- `--out` can't be the file that's named as the input.
