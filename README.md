@@ -60,7 +60,8 @@ of the sofa into the hand that it's on. So a facing has to come before the first
 `edge`, an `end` or a `side`, and can be the sofa's, as in `fixed sofa left end`. Its part needs a
 width, and is swapped if it's one of a pair. A distance from the left or the right has to be in the
 width's unit, and no longer than it. A distance locates a point, so measure to a block's center, or
-mark which of its faces you mean, as in `its {left} face`.
+mark which of its faces you mean, as in `its {left} face`. For something that's in the same place on
+both hands, mark only the direction: `3 in from the {fixed left} edge`.
 
 **What's listed.** Any word above that flips, a few other spellings such as "anticlockwise", and the
 exact name of a paired part, if they're outside a mark. Direction words are also listed in the name

@@ -18,6 +18,7 @@ pub data Distance { length: Length, edge: Direction, noun: EdgeNoun, part: Text 
 pub table Malformed | message: Str {
   unknown           | "this isn't a direction or any other mark that I know"
   distance          | `write a distance as {3 1/2 in from the [fixed] [sofa] left edge of the PART}`
+  fixed             | `put "fixed" before the edge: {3 in from the fixed left edge of the PART}`
   length            | "write a length as 12 3/8 in, 314.5 mm or 31 cm"
   facing            | "the worker can be facing front, back, upturned or upturned back"
   pair              | `write a pair as {pair ONE PART | THE OTHER}`
@@ -34,6 +35,8 @@ pub fn parse(inside: Str) -> Mark {
     ("fixed", some(words)) => match direction.parse(body) {
       // The sofa's side isn't printed as it's written, even if it never flips.
       some(found) if found.heading is :sofa(_) => :direction(found)
+      // As plain words it would stay put, where the writer probably meant to fix just its edge.
+      _ if is_distance(words) => fail Malformed.fixed
       else => :fixed(words)
     }
     ("part", some(name)) => :part(parse_name(name))
@@ -92,6 +95,11 @@ fn parse_distance(body: Str) -> Distance {
     noun: EdgeNoun.from_name(noun) else fail Malformed.distance,
     part: parse_name(part),
   }
+}
+
+fn is_distance(body: Str) -> Bool {
+  _ = parse_distance(body) catch _ { return false }
+  true
 }
 
 fn parse_length(text: Str) -> Length { length.parse(text.trim()) else fail Malformed.length }

@@ -38,3 +38,8 @@ test "a malformed mark says what's wrong" {
     "3 in from the {each("clockwise edge", "far edge", "left corner")} of the rail"
   ) fails :distance
 }
+
+test "a misplaced fixed doesn't hide a distance from the mirror" {
+  expect parse("fixed 3 in from the left edge of the rail") fails :fixed
+  expect parse("fixed 3 turns clockwise") == :fixed("3 turns clockwise")
+}

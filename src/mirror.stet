@@ -1,5 +1,5 @@
 // What each mark becomes when the product is reflected from left to right.
-import ./direction { Direction, Side, Word }
+import ./direction { Direction, Word }
 import ./fraction { add_up_to }
 import ./length { Length }
 import ./mark { Distance, Mark }
