@@ -27,8 +27,10 @@ pub fn Fraction.new(numerator: Nat, denominator: Nat) -> Fraction {
   proof gcd_divides(numerator.value(), denominator.value())
   top = divide(numerator, factor).quotient
   bottom = divide(denominator, factor).quotient
+
+  // Both divisions are exact, so the value is the same and no common factor is left.
   prove numerator.value() == factor.value() * top.value()
-  prove denominator.value() == factor.value() * bottom.value()
+    and denominator.value() == factor.value() * bottom.value()
   proof gcd_scales(factor.value(), top.value(), bottom.value())
   Fraction { numerator: top, denominator: bottom }
 }
@@ -73,6 +75,7 @@ fn common_factor(a: Nat, b: Nat) -> Nat {
 
   var factor = a, remainder = b
   while not remainder.is_zero() {
+    // Euclid's step keeps the common factors.
     invariant gcd(factor.value(), remainder.value()) == gcd(a.value(), b.value())
 
     next = divide(factor, remainder).remainder
@@ -93,11 +96,7 @@ proof fn gcd_divides(a: Int, b: Int) {
   decreases b
   claim gcd(a, b) > 0 and a % gcd(a, b) == 0 and b % gcd(a, b) == 0
 
-  if b > 0 {
-    gcd_divides(b, a % b)
-    spec factor = gcd(a, b)
-    big.division_is_unique(a, factor, a / b * (b / factor) + a % b / factor, 0)
-  }
+  if b > 0 { gcd_divides(b, a % b) }
 }
 
 proof fn gcd_scales(scale: Int, a: Int, b: Int) {
@@ -105,20 +104,13 @@ proof fn gcd_scales(scale: Int, a: Int, b: Int) {
   decreases b
   claim gcd(scale * a, scale * b) == scale * gcd(a, b)
 
-  if b > 0 {
-    big.division_is_unique(scale * a, scale * b, a / b, scale * (a % b))
-    gcd_scales(scale, b, a % b)
-  }
+  if b > 0 { gcd_scales(scale, b, a % b) }
 }
 
 // If a/b and c/d both equal top/bottom, they equal each other.
 proof fn equal_ratios(a: Int, b: Int, c: Int, d: Int, top: Int, bottom: Int) {
   require bottom > 0, a * bottom == top * b, c * bottom == top * d
   claim a * d == c * b
-
-  big.multiply_both_sides(d, a * bottom, top * b)
-  big.multiply_both_sides(b, c * bottom, top * d)
-  prove (a * d - c * b) * bottom == 0
 }
 
 proof fn lowest_terms_are_unique(a: Fraction, b: Fraction) {

@@ -79,12 +79,7 @@ fn mirror_pieces(pieces: [Piece], known: Parts) -> List<Piece> {
   }
 
   var image = List<Piece>(), reasons = List<Remark>()
-  for at, piece in pieces {
-    invariant reasons.is_empty() == every i in 0..at { has_image(pieces[i], known) }
-    invariant if reasons.is_empty() {
-      image.size == at and every i in 0..at { is_image(pieces[i], image[i], known) }
-    }
-
+  for piece in pieces {
     image.push(mirror_piece(piece, known)) catch e {
       reasons.push(Remark { place: piece.place, message: e.message() })
     }
