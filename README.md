@@ -63,10 +63,10 @@ width's unit, and no longer than it. A distance locates a point, so measure to a
 mark which of its faces you mean, as in `its {left} face`. For something that's in the same place on
 both hands, mark only the direction: `3 in from the {fixed left} edge`.
 
-**What's listed.** Any word above that flips, a few other spellings such as "anticlockwise", and the
-exact name of a paired part, if they're outside a mark. Direction words are also listed in the name
-of a measured part that has no pair. Mark a word as `fixed` to take it off the list. Numbers outside
-marks aren't listed or changed.
+**What's listed.** Any word above that flips, the other spellings anticlockwise, ACW, lefthand,
+righthand, lefthanded, righthanded, lefty and righty, and the exact name of a paired part, if they're
+outside a mark. Direction words are also listed in the name of a measured part that has no pair. Mark
+a word as `fixed` to take it off the list. Numbers outside marks aren't listed or changed.
 
 ## What's proved, checked and tested
 

@@ -1,3 +1,10 @@
+import ./words
+
+test "the tests' lists of words leave none out" {
+  expect Opposites.all.size == words.opposites.size
+  expect unhanded_words.size == words.unhanded.size
+}
+
 test "every word reads back as itself, so no two rows share one" {
   word = Word { opposites: each(Opposites.all), side: each(Side.all), casing: each(Casing.all) }
   expect parse(word.text()) == Direction { heading: :worker(word), is_fixed: false }

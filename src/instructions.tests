@@ -1,9 +1,34 @@
+import ./words { Capitals }
+
 fn mirrored(text: Str) -> Text { read(text).mirrored_text() }
 
 test "only the marks change" {
   expect mirrored("") == ""
   expect mirrored("\u{feff}Go \{Left},\r\n\tnot left é \{\{left}} \{fixed left}")
     == "\u{feff}Go \{Right},\r\n\tnot left é \{\{left}} \{fixed left}"
+}
+
+test "each direction word becomes its own opposite, unless it's fixed" {
+  (left, right) = each(words.opposites)
+  capitals = each(Capitals.all)
+  (one, other) = (capitals.apply(left), capitals.apply(right))
+  expect mirrored("\{{one}} \{{other}}") == "\{{other}} \{{one}}"
+
+  fixed = "\{fixed {one}} \{fixed {other}}"
+  expect mirrored(fixed) == fixed
+}
+
+test "a turn or a label can't be a side of the sofa, or an edge" {
+  (left, right) = each(words.turns + words.labels)
+  word = each(left, right)
+  marked = each("\{sofa {word}}", "\{1 in from the {word} edge of the a}")
+  expect read(`{facing front} {width a = 3 in}` + marked) fails Refused { reasons: [_] }
+}
+
+test "a direction that doesn't run left to right never changes" {
+  word = each(Capitals.all).apply(each(words.unhanded))
+  text = "\{{word}} \{1 in from the {each("", "fixed ")}{word} edge of the a} \{width a = 3 in}"
+  expect mirrored(text) == text
 }
 
 test "a declaration may come after its use" {

@@ -1,3 +1,5 @@
+import ./words { Capitals }
+
 fn printed(marked: Str) -> Text { text(instructions.read(marked)) }
 
 test "only the sofa's sides depend on what the worker faces, and only unfixed ones on the hand" {
@@ -10,6 +12,15 @@ test "only the sofa's sides depend on what the worker faces, and only unfixed on
   marked = "\{facing {facing}}\n" + `{left} {sofa Left} {fixed sofa left} {cw}`
   expect printed(marked).lines()[1] == original
   expect printed(instructions.read(marked).mirrored_text()).lines()[1] == mirrored
+}
+
+test "each word for a side of the sofa is printed as the hand that it's on" {
+  (left, right) = each(words.sides)
+  capitals = each(Capitals.all)
+  (one, other) = (capitals.apply(left), capitals.apply(right))
+  both = "\n\{sofa {one}} \{sofa {other}}"
+  expect printed(`{facing front}` + both).lines()[1] == "{one} {other}"
+  expect printed(`{facing back}` + both).lines()[1] == "{other} {one}"
 }
 
 test "a facing lasts until the next one, even within a line" {

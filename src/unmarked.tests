@@ -1,3 +1,5 @@
+import ./words { Capitals }
+
 fn listed(text: Str) -> List<Text> {
   find(instructions.read(text))
     .map(remark => "{remark.place.line}:{remark.place.column} {remark.message}")
@@ -12,6 +14,16 @@ test "every word that could be marked is listed when it isn't" {
 
   expect listed("é “{word}”") == ["1:4 unmarked direction \"{word.cut('-').0}\""]
   expect listed("\{{word}} \{fixed {word}}") == []
+}
+
+test "each word that README.md promises is listed" {
+  promised = words.opposites.flat_map(((left, right)) => [left, right]) + words.other_spellings
+  word = each(Capitals.all).apply(each(promised))
+  expect listed("Go {word}.") == ["1:4 unmarked direction \"{word.cut('-').0}\""]
+}
+
+test "no direction that a mirror leaves alone is listed" {
+  expect listed(each(words.unhanded)) == []
 }
 
 test "words are found beside marks, hyphens and digits, and in other spellings" {
