@@ -1,5 +1,6 @@
 // A whole set of instructions, which has been checked and can be mirrored.
 import ./document { Piece, Refused, Remark }
+import ./declared
 import ./mirror
 import ./parts { Parts }
 
@@ -8,6 +9,7 @@ pub type Instructions {
   pub readonly known: Parts,
   image: List<Piece>,
 }
+  claim declared.describes(@known, @pieces)
   claim @image.size == @pieces.size
   claim every i in 0..@pieces.size { is_image(@pieces[i], @image[i], @known) }
 
@@ -22,7 +24,7 @@ spec fn is_image(original: Piece, image: Piece, known: Parts) -> Bool {
 pub fn read(text: Str) -> Instructions {
   pieces = document.read(text)
   check_facing(pieces)
-  known = declared_parts(pieces)
+  known = declared.parts(pieces)
   image = mirror_pieces(pieces, known)
   Instructions { pieces, known, image }
 }
@@ -48,26 +50,6 @@ fn check_facing(pieces: [Piece]) {
       message = `say what the worker faces before naming a side of the sofa, as in {facing front}`
       fail Refused { reasons: [Remark { place: piece.place, message }] }
     }
-  }
-}
-
-fn declared_parts(pieces: [Piece]) -> Parts {
-  var known = Parts(), reasons = List<Remark>()
-  for piece in pieces {
-    declare(edit known, piece) catch e {
-      reasons.push(Remark { place: piece.place, message: e.message() })
-    }
-  }
-
-  if not reasons.is_empty() { fail Refused { reasons } }
-  known
-}
-
-fn declare(edit known: Parts, piece: Piece) {
-  match piece.content {
-    :mark(:pair(one, other)) => known.add_pair(one, other)
-    :mark(:width(name, width)) => known.add_width(name, width)
-    else => {}
   }
 }
 

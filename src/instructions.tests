@@ -48,6 +48,16 @@ test "every mark that can't be mirrored is reported" {
   expect read(`{width a = 1 in} {width a = 2 in} {pair a | a}`) fails Refused { reasons: [_, _] }
 }
 
+test "a distance that doesn't fit its part is refused, with the part's width" {
+  (distance, message) = each(
+    ("3 in", `"a" is only 2 in wide`),
+    ("1 mm", `"a" is 2 in wide, so give this distance in the same unit`),
+  )
+  expect read("\{{distance} from the left end of the a} \{width a = 2 in}") fails Refused {
+    reasons: [reason],
+  } and reason.message == message
+}
+
 test "a side of the sofa is refused until the worker's facing is known" {
   side = each(`{sofa left}`, `{fixed sofa left}`, `{1 in from the sofa left end of the a}`)
   expect read(side + `{facing back} {width a = 2 in}`) fails Refused { reasons: [_] }

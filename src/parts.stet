@@ -22,6 +22,10 @@ pub fn Conflict.message(self) -> Text {
   }
 }
 
+// What has been added, with nothing inferred from it.
+pub spec fn Parts.has_pair(self, one: Text, other: Text) -> Bool { @partners.get(one) == other }
+pub spec fn Parts.has_width(self, name: Text, width: Length) -> Bool { @widths.get(name) == width }
+
 pub fn Parts.new() -> Parts { Parts { partners: Map(), widths: Map() } }
 
 pub fn Parts.is_handed(self, name: Str) -> Bool { @partners.has(name) }
@@ -46,6 +50,18 @@ pub fn Parts.width(self, name: Str) -> Length? {
 pub fn Parts.add_pair(edit self, one: Str, other: Str) {
   claim if succeeds { @opposite(one) == other and @opposite(other) == one }
 
+  // It leaves what was declared before as it was.
+  claim if fails { identical(self, old self) }
+  claim every name: Text {
+    if (old self).is_handed(name) { @opposite(name) == (old self).opposite(name) }
+  }
+
+  claim every name: Text {
+    if (old self).width(name) is some(width) { @width(name) == width }
+
+    // It leaves what was declared before as it was.
+  }
+
   if one == other { fail Conflict.own_partner(one) }
   if @partners.get(one) is some(partner) and partner != other {
     fail Conflict.already_paired(one, partner)
@@ -63,6 +79,11 @@ pub fn Parts.add_pair(edit self, one: Str, other: Str) {
 
 pub fn Parts.add_width(edit self, name: Str, width: Length) {
   claim if succeeds { @width(name) == width }
+  claim if fails { identical(self, old self) }
+  claim every part: Text { @opposite(part) == (old self).opposite(part) }
+  claim every part: Text {
+    if (old self).width(part) is some(known) { @width(part) == known }
+  }
 
   if @width(name) is some(known) and known != width { fail Conflict.second_width(name, known) }
   @widths[name] = width
