@@ -24,11 +24,26 @@ type Unreadable { message: Text }
 
 const braces = ascii_set(`{}`)
 
+// The marked text that the pieces stand for.
+pub spec fn source_of(pieces: [Piece]) -> [u8] { pieces.flat_map(piece => spelling(piece.content)) }
+
+spec fn spelling(content: Content) -> [u8] {
+  match content {
+    :prose(prose) => prose.bytes
+    :brace(brace) => "{brace}{brace}".bytes
+    :mark(marked) => marked.text().bytes
+  }
+}
+
 // Fails with the first mistake on every line that has one.
 pub fn read(text: Str) -> List<Piece> {
+  claim if succeeds { source_of(result) == text.bytes }
+
   var pieces = List<Piece>(), reasons = List<Remark>()
   var rest = text, line_number = 0
   while not rest.is_empty() {
+    invariant if reasons.is_empty() { source_of(pieces) + rest.bytes == text.bytes }
+
     line_size = if rest.find('\n') is some(at) { at + 1 } else { rest.size }
     line_number += 1
     read_line(rest[..line_size], line_number, edit pieces) catch reason { reasons.push(reason) }
@@ -40,6 +55,8 @@ pub fn read(text: Str) -> List<Piece> {
 }
 
 pub fn write(pieces: [Piece]) -> Text {
+  claim result.bytes == source_of(pieces)
+
   var text = ""
   for piece in pieces {
     match piece.content {
@@ -53,8 +70,12 @@ pub fn write(pieces: [Piece]) -> Text {
 }
 
 fn read_line(line: Str, line_number: Int, edit pieces: List<Piece>) {
+  claim if succeeds { source_of(pieces) == source_of(old pieces) + line.bytes }
+
   var rest = line, place = Place { line: line_number, column: 1 }
   while not rest.is_empty() {
+    invariant source_of(pieces) + rest.bytes == source_of(old pieces) + line.bytes
+
     (content, size) = read_first(rest) catch e { fail Remark { place, message: e.message } }
     pieces.push(Piece { place, content })
     place = place.after(rest[..size].char_count())
@@ -64,6 +85,10 @@ fn read_line(line: Str, line_number: Int, edit pieces: List<Piece>) {
 
 // Returns what the text begins with, and how many bytes that takes.
 fn read_first(text: Str) -> (Content, Int) {
+  claim if succeeds {
+    0 <= result.1 <= text.size and spelling(result.0) == text.bytes[..result.1]
+  }
+
   prose_size = text.bytes.find_in(braces) else text.size
   if prose_size > 0 { return (:prose(text[..prose_size]), prose_size) }
   if text.starts_with(`{{`) or text.starts_with(`}}`) { return (:brace(Char(text[0])), 2) }

@@ -16,6 +16,15 @@ table Fragment    | text: Str {
   bare            | "Right"
   direction       | `{Left}`
   distance        | `{1 1/2 in from the fixed left edge of the rail}`
+  metric_distance | `{0.05 cm from the sofa RIGHTMOST end of the top of the é}`
+  level_distance  | `{3 1/3 mm from the Top side of the rail}`
+  sofa_side       | `{fixed sofa Left-hand}`
+  unhanded        | `{dOwn}`
+  fixed           | `{fixed Right angle}`
+  part            | `{part LA-100 é}`
+  facing          | `{facing upturned back}`
+  pair            | `{pair left arm | right arm}`
+  width           | `{width front rail = 1841.5 mm}`
 }
 
 test "whatever is read is written back byte for byte" (fragments: List<Fragment>) {

@@ -5,10 +5,12 @@ import ./mirror
 import ./parts { Parts }
 
 pub type Instructions {
+  pub readonly source: Text,
   pub readonly pieces: List<Piece>,
   pub readonly known: Parts,
-  image: List<Piece>,
+  pub readonly image: List<Piece>,
 }
+  claim document.source_of(@pieces) == @source.bytes
   claim declared.describes(@known, @pieces)
   claim @image.size == @pieces.size
   claim every i in 0..@pieces.size { is_image(@pieces[i], @image[i], @known) }
@@ -22,19 +24,26 @@ spec fn is_image(original: Piece, image: Piece, known: Parts) -> Bool {
 
 // It stops at the first stage that finds mistakes, since the next would report their consequences.
 pub fn read(text: Str) -> Instructions {
+  claim if succeeds { result.source == text }
+
   pieces = document.read(text)
   check_facing(pieces)
   known = declared.parts(pieces)
   image = mirror_pieces(pieces, known)
-  Instructions { pieces, known, image }
+  Instructions { source: text, pieces, known, image }
 }
 
 pub fn Instructions.mirrored_text(self) -> Text {
+  claim result.bytes == document.source_of(@image)
+
+  // This holds only because it's checked below.
+  claim document.source_of(read(result).image) == @source.bytes
+
   text = document.write(@image)
 
-  // The proofs are about marks, and not about how they're spelled, so this checks the text too.
+  // Nothing proves that a mirrored mark reads back as it was written, so this checks the text too.
   reread = read(text) catch _ { panic("the mirrored instructions can't be read") }
-  if document.write(reread.image) != document.write(@pieces) {
+  if document.write(reread.image) != @source {
     panic("mirroring twice doesn't restore the instructions")
   }
 
