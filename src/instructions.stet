@@ -1,6 +1,8 @@
 // A whole set of instructions, which has been checked and can be mirrored.
+import ./direction { Direction }
 import ./document { Piece, Refused, Remark }
 import ./declared
+import ./mark { Distance }
 import ./mirror
 import ./parts { Parts }
 
@@ -12,6 +14,7 @@ pub type Instructions {
 }
   claim document.source_of(@pieces) == @source.bytes
   claim declared.describes(@known, @pieces)
+  claim says_facing_first(@pieces)
   claim @image.size == @pieces.size
   claim every i in 0..@pieces.size { is_image(@pieces[i], @image[i], @known) }
 
@@ -20,6 +23,17 @@ spec fn is_image(original: Piece, image: Piece, known: Parts) -> Bool {
   mirror.has_image(before, known)
     and image.content is :mark(after)
     and mirror.is_image(before, after, known)
+}
+
+spec fn says_facing_first(pieces: [Piece]) -> Bool {
+  every at, piece in pieces {
+    if piece.content is :mark(
+      :direction(Direction { heading: :sofa(_), .. })
+        | :distance(Distance { edge: Direction { heading: :sofa(_), .. }, .. })
+    ) {
+      any earlier in pieces[..at] { earlier.content is :mark(:facing(_)) }
+    }
+  }
 }
 
 // It stops at the first stage that finds mistakes, since the next would report their consequences.
@@ -52,6 +66,8 @@ pub fn Instructions.mirrored_text(self) -> Text {
 
 // Nobody could tell which hand a side of the sofa is on without knowing what the worker faces.
 fn check_facing(pieces: [Piece]) {
+  claim succeeds == says_facing_first(pieces)
+
   for piece in pieces {
     :mark(marked) = piece.content else continue
     if marked is :facing(_) { return }

@@ -1,33 +1,55 @@
 // The sheet that a worker reads: prose with no marks, and every side as the worker sees it.
-import ./direction { Direction, View, Word }
+import ./declared
+import ./direction { Direction, Side, View, Word }
+import ./document { Piece }
+import ./fraction { add_up_to }
 import ./instructions { Instructions }
+import ./length { Length }
 import ./mark { Mark }
 
 const byte_order_mark = "\u{feff}"
 
 pub fn text(marked: Instructions) -> Text {
-  var sheet = "", view: View? = none
-  for pieces in marked.pieces.chunks_by(piece => piece.place.line) {
-    var line = ""
-    for piece in pieces {
-      if piece.content is :mark(:facing(next)) { view = next }
-      match piece.content {
-        :prose(prose) => line.add(prose)
-        :brace(brace) => line.push_char(brace)
-        :mark(found) => line.add(as_prose(found, view))
-      }
-    }
+  claim result.bytes == sheet_of(marked.pieces.chunks_by(piece => piece.place.line))
 
-    // A line that only declares things leaves no blank line behind.
-    has_declaration = pieces.any(piece => piece.content is :mark(:pair(_, _) | :width(_, _)))
-    is_dropped = has_declaration and line.trim_prefix(byte_order_mark).is_blank()
-    sheet.add(if is_dropped { line.trim() } else { line })
+  var sheet = "", view: View? = none
+  lines = marked.pieces.chunks_by(piece => piece.place.line)
+  for at, pieces in lines {
+    invariant sheet.bytes == sheet_of(lines[..at])
+    invariant view == facing_after_lines(lines[..at])
+
+    sheet.add(line_text(pieces, edit view))
   }
 
   sheet
 }
 
+fn line_text(pieces: [Piece], edit view: View?) -> Text {
+  claim result.bytes == line_of(pieces, old view)
+  claim view == facing_after(pieces, old view)
+
+  var line = ""
+  for at, piece in pieces {
+    invariant line.bytes == words_of(pieces[..at], old view)
+    invariant view == facing_after(pieces[..at], old view)
+
+    if piece.content is :mark(:facing(next)) { view = next }
+    match piece.content {
+      :prose(prose) => line.add(prose)
+      :brace(brace) => line.push_char(brace)
+      :mark(found) => line.add(as_prose(found, view))
+    }
+  }
+
+  // A line that only declares things leaves no blank line behind.
+  has_declaration = pieces.any(piece => piece.content is :mark(:pair(_, _) | :width(_, _)))
+  if not has_declaration or not line.is_blank() { return line }
+  if line.starts_with(byte_order_mark) { byte_order_mark } else { "" }
+}
+
 fn as_prose(marked: Mark, view: View?) -> Text {
+  claim result.bytes == wording(marked, view)
+
   match marked {
     :direction(found) => as_seen(found, view)
     :fixed(words) | :part(words) => words
@@ -46,4 +68,124 @@ fn as_seen(marked: Direction, view: View?) -> Text {
     }
     :unhanded(word) => word
   }
+}
+
+// What follows says what a sheet has to read. It's kept apart from the code above on purpose.
+spec fn sheet_of(lines: [[Piece]]) -> [u8] {
+  last = lines.last() else return []
+  earlier = lines[..lines.size - 1]
+  sheet_of(earlier) + line_of(last, facing_after_lines(earlier))
+}
+
+spec fn line_of(pieces: [Piece], at_first: View?) -> [u8] {
+  words = words_of(pieces, at_first)
+  declares = any piece in pieces { piece.content is :mark(:pair(_, _) | :width(_, _)) }
+  is_blank = every code in utf8_chars(words) { is_blank_char(code) }
+  if not declares or not is_blank { return words }
+  if words.starts_with("\u{feff}") { "\u{feff}".bytes } else { [] }
+}
+
+spec fn words_of(pieces: [Piece], at_first: View?) -> [u8] {
+  last = pieces.last() else return []
+  words_of(pieces[..pieces.size - 1], at_first) + match last.content {
+    :prose(prose) => prose.bytes
+    :brace(brace) => "{brace}".bytes
+    :mark(marked) => wording(marked, facing_after(pieces, at_first))
+  }
+}
+
+spec fn facing_after(pieces: [Piece], at_first: View?) -> View? {
+  last = pieces.last() else return at_first
+  if last.content is :mark(:facing(view)) { return view }
+  facing_after(pieces[..pieces.size - 1], at_first)
+}
+
+spec fn facing_after_lines(lines: [[Piece]]) -> View? {
+  last = lines.last() else return none
+  facing_after(last, facing_after_lines(lines[..lines.size - 1]))
+}
+
+spec fn wording(marked: Mark, view: View?) -> [u8] {
+  match marked {
+    :direction(found) => word_for(found, view)
+    :fixed(words) => words.bytes
+    :part(name) => name.bytes
+    :distance(distance) => distance.length.text().bytes
+      + " from the "
+      + word_for(distance.edge, view)
+      + " "
+      + distance.noun.name
+      + " of the "
+      + distance.part
+    :facing(:front) => "Face the front of the frame.".bytes
+    :facing(:back) => "Face the back of the frame.".bytes
+    :facing(:upturned) => "Face the front of the upturned frame.".bytes
+    :facing(:upturned_back) => "Face the back of the upturned frame.".bytes
+    :pair(_, _) | :width(_, _) => []
+  }
+}
+
+spec fn word_for(marked: Direction, view: View?) -> [u8] {
+  match marked.heading {
+    :worker(word) | :sofa(word) =>
+      Word { ..word, side: hand(marked, view) else word.side }.text().bytes
+    :unhanded(word) => word.bytes
+  }
+}
+
+spec fn hand(marked: Direction, view: View?) -> Side? {
+  match marked.heading {
+    :worker(word) => word.side
+    :sofa(word) => if (word.side == :left) == sees_left_as_left(view) { :left } else { :right }
+    :unhanded(_) => none
+  }
+}
+
+spec fn sees_left_as_left(view: View?) -> Bool {
+  is_behind = view is some(:back | :upturned_back)
+  is_rolled_over = view is some(:upturned | :upturned_back)
+  is_behind == is_rolled_over
+}
+
+// The worker never drills in the wrong place. If both hands' sheets measure from the same side of
+// the worker, their numbers add up to the width that the writer declared. If not, they're equal.
+pub proof fn holes_mirror_each_other(marked: Instructions, at: Size, name: Text, width: Length) {
+  require at < marked.pieces.size, declared.is_width(marked.pieces, name, width)
+  claim if marked.pieces[at].content is :mark(:distance(original))
+      and original.edge.heading is not :unhanded(_)
+      and (original.part == name or declared.is_pair(marked.pieces, original.part, name)) {
+    marked.image[at].content is :mark(:distance(image))
+      and original.length.unit == width.unit
+      and image.length.unit == width.unit
+      and if hand(original.edge, facing_after(marked.pieces[..at], none))
+          == hand(image.edge, facing_after(marked.image[..at], none)) {
+            add_up_to(original.length.amount, image.length.amount, width.amount)
+          } else {
+            original.length.amount == image.length.amount
+          }
+  }
+
+  both_face_alike(marked, at)
+}
+
+// On the two hands' sheets, a side or a turn is the same if it's fixed, and opposite if it isn't.
+pub proof fn only_fixed_directions_agree(marked: Instructions, at: Size) {
+  require at < marked.pieces.size
+  claim if marked.pieces[at].content is :mark(:direction(original))
+      and original.heading is not :unhanded(_) {
+    marked.image[at].content is :mark(:direction(image))
+      and original.is_fixed
+        == (hand(original, facing_after(marked.pieces[..at], none))
+          == hand(image, facing_after(marked.image[..at], none)))
+  }
+
+  both_face_alike(marked, at)
+}
+
+proof fn both_face_alike(marked: Instructions, at: Size) {
+  require at <= marked.pieces.size
+  decreases at
+  claim facing_after(marked.pieces[..at], none) == facing_after(marked.image[..at], none)
+
+  if at > 0 { both_face_alike(marked, at - 1) }
 }

@@ -32,3 +32,7 @@ test "declarations leave no blank lines, and other blank lines stay" {
   expect printed("\u{feff}\{pair a | b} \{width a = 1 in}\r\n\r\n\{part a}\{pair c | d} \{\{x}}\n")
     == "\u{feff}\r\na \{x}\n"
 }
+
+test "a line of declarations leaves nothing behind, even if it ends in a no-break space" {
+  expect printed("\{pair a | b} \u{a0}\nGo.") == "Go."
+}
