@@ -21,8 +21,12 @@ pub fn parse(text: Str) -> Length? {
 
 // The length's one spelling. A metric amount is a decimal, unless no decimal is exact.
 pub fn Length.text(self) -> Text {
-  decimal = if @unit.is_decimal { as_decimal(@amount) } else { none }
-  "{decimal else as_mixed_number(@amount)} {@unit.symbol}"
+  claim result.ends_with(suffix(@unit))
+  claim is_exactly(result.bytes[..result.size - 3], @amount)
+
+  with_point = if @unit.is_decimal { as_decimal(@amount) } else { none }
+  number = with_point else as_mixed_number(@amount)
+  "{number} {@unit.symbol}"
 }
 
 fn parse_amount(text: Str) -> Fraction? {
@@ -49,20 +53,108 @@ fn parse_digits(text: Str) -> Nat? { Nat.parse_decimal(text, system.no_limit) }
 fn power_of_ten(exponent: Size) -> Nat { Nat.from_u64(10).pow(exponent) }
 
 fn as_mixed_number(amount: Fraction) -> Text {
+  claim result.bytes == mixed_number(amount.top(), amount.bottom())
+
   split = fraction.divide(amount.numerator, amount.denominator)
   if split.remainder.is_zero() { return split.quotient.decimal() }
 
-  proper = "{split.remainder}/{amount.denominator}"
-  if split.quotient.is_zero() { proper } else { "{split.quotient} {proper}" }
+  proper = "{split.remainder.decimal()}/{amount.denominator.decimal()}"
+  if split.quotient.is_zero() { proper } else { "{split.quotient.decimal()} {proper}" }
 }
 
 fn as_decimal(amount: Fraction) -> Text? {
+  claim if result is some(text) { is_decimal_for(text.bytes, amount) }
+
   // A decimal that ends has fewer places than its denominator has bits.
   places = amount.denominator.bit_length()
   scaled = fraction.divide(amount.numerator.mul(power_of_ten(places)), amount.denominator)
   if not scaled.remainder.is_zero() { return none }
 
-  digits = scaled.quotient.decimal().pad_start(places + 1, '0')
+  var digits = scaled.quotient.decimal().pad_start(places + 1, '0')
+  proof padding_keeps_value(scaled.quotient.value(), places + 1)
+  prove scaled.quotient.value() * amount.bottom() == amount.top() * big.power(10, places)
+  prove value_of_digits(digits.bytes, 10) == scaled.quotient.value()
   point = digits.size - places
-  "{digits[..point]}.{digits[point..]}".without_trailing_zeros()
+  while digits.size > point and digits[digits.size - 1] == '0' {
+    invariant digits.size >= point and are_digits(digits.bytes)
+    invariant is_scaled(digits.bytes, digits.size - point, amount)
+
+    proof dropping_a_zero_keeps_value(digits.bytes, digits.size - point, amount)
+    digits.truncate(digits.size - 1)
+  }
+
+  if digits.size == point { return digits }
+  proof point_is_found(digits.bytes[..point], digits.bytes[point..], amount)
+  "{digits[..point]}.{digits[point..]}"
+}
+
+spec fn suffix(unit: Unit) -> [u8] {
+  match unit {
+    :inch => " in".bytes
+    :millimeter => " mm".bytes
+    :centimeter => " cm".bytes
+  }
+}
+
+// Someone who reads this number gets the amount, with no rounding.
+spec fn is_exactly(number: [u8], amount: Fraction) -> Bool {
+  number == mixed_number(amount.top(), amount.bottom()) or is_decimal_for(number, amount)
+}
+
+spec fn mixed_number(top: Int, bottom: Int) -> [u8] {
+  if top < 0 or bottom <= 0 { return [] }
+  if top % bottom == 0 { return decimal(top / bottom) }
+
+  proper = decimal(top % bottom) + "/" + decimal(bottom)
+  if top < bottom { proper } else { decimal(top / bottom) + " " + proper }
+}
+
+spec fn is_decimal_for(number: [u8], amount: Fraction) -> Bool {
+  (whole, after_point) = number.cut('.')
+  places = after_point else []
+  whole.size > 0 and are_digits(whole + places) and is_scaled(whole + places, places.size, amount)
+}
+
+spec fn are_digits(text: [u8]) -> Bool {
+  every byte in text { '0' <= byte <= '9' }
+}
+
+// The digits spell the amount, with the point moved this many places to the right.
+spec fn is_scaled(digits: [u8], places: Int, amount: Fraction) -> Bool {
+  places >= 0
+    and value_of_digits(digits, 10) * amount.bottom() == amount.top() * big.power(10, places)
+}
+
+proof fn padding_keeps_value(number: Int, width: Int) {
+  require number >= 0
+  claim value_of_digits(decimal(number).pad_start(width, '0'), 10) == number
+  claim are_digits(decimal(number).pad_start(width, '0'))
+
+  decimal_back(number)
+  leading_zeros_add_nothing(
+    repeated_byte('0', width - decimal(number).char_count()),
+    decimal(number),
+  )
+}
+
+proof fn leading_zeros_add_nothing(zeros: [u8], digits: [u8]) {
+  require every byte in zeros { byte == '0' }
+  decreases zeros.size + digits.size
+  claim value_of_digits(zeros + digits, 10) == value_of_digits(digits, 10)
+
+  if digits.size > 0 {
+    leading_zeros_add_nothing(zeros, digits[..digits.size - 1])
+  } else if zeros.size > 0 {
+    leading_zeros_add_nothing(zeros[..zeros.size - 1], digits)
+  }
+}
+
+proof fn dropping_a_zero_keeps_value(digits: [u8], places: Int, amount: Fraction) {
+  require places > 0, digits.last() == '0', is_scaled(digits, places, amount)
+  claim is_scaled(digits[..digits.size - 1], places - 1, amount)
+}
+
+proof fn point_is_found(whole: [u8], places: [u8], amount: Fraction) {
+  require whole.size > 0, are_digits(whole + places), is_scaled(whole + places, places.size, amount)
+  claim is_decimal_for(whole + "." + places, amount)
 }

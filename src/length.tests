@@ -29,3 +29,10 @@ test "every length reads back from its text" (numerator: u64, denominator: u32, 
   length = Length { amount, unit }
   expect parse(length.text()) == length
 }
+
+test "a metric length is a decimal with no spare zeros" (micrometers: u32) {
+  whole = micrometers / 1000
+  places = Int(micrometers % 1000).zero_pad(3).trim_end_chars("0")
+  expect respelled("{micrometers}/1000 mm")
+    == if places.is_empty() { "{whole} mm" } else { "{whole}.{places} mm" }
+}
