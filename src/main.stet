@@ -84,7 +84,7 @@ fn write_output(text: Str, output: Output, input: cli.FileOrDash) {
 }
 
 fn warnings(original: Instructions, file: cli.FileOrDash) -> List<Text> {
-  unmarked.find(original).map(remark => located(file, "warning", remark))
+  unmarked.find(original).map(finding => located(file, "warning", finding.remark()))
 }
 
 // It's in the form that compilers use, so that an editor can jump to the place.

@@ -2,6 +2,7 @@ import ./words { Capitals }
 
 fn listed(text: Str) -> List<Text> {
   find(instructions.read(text))
+    .map(finding => finding.remark())
     .map(remark => "{remark.place.line}:{remark.place.column} {remark.message}")
 }
 
@@ -52,4 +53,36 @@ test "a paired part that isn't marked is listed" {
     `2:6 unmarked direction "left"`,
     `2:12 unmarked handed part "B 22"`,
   ]
+}
+
+table Token | text: Str        | listed_as: Str {
+  direction | "Left"           | "direction"
+  label     | "RHF"            | "direction"
+  part      | "Ä-1"            | "handed part"
+  long_part | "Ä-1 b"          | "handed part"
+  near_part | "Ä-10"           | ""
+  near_word | "éright"         | ""
+  marked    | `{right}`        | ""
+  fixed     | `{fixed Ä-1 cw}` | ""
+  brace     | `}}`             | ""
+}
+
+table Gap   | text: Str {
+  space     | " "
+  dash      | "—"
+  line_feed | "\n"
+}
+
+test "just the unmarked words and parts are listed, each where it is" (items: List<(Token, Gap)>) {
+  var text = "\{pair Ä-1 | Ä-1 b}\n", expected = List<Text>()
+  for (token, gap) in items {
+    place = "{text.count("\n") + 1}:{(text.cut_last('\n').1 else text).char_count() + 1}"
+    if token.listed_as != "" {
+      expected.push("{place} unmarked {token.listed_as} \"{token.text}\"")
+    }
+
+    text.add(token.text + gap.text)
+  }
+
+  expect listed(text) == expected
 }
