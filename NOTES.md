@@ -28,7 +28,7 @@
 - Part names are compared exactly, capitals included, and can't contain `|` or `=`.
 - A whole distance inside `{fixed …}` is refused, since `fixed` was probably meant for its edge.
 - A metric length with no exact decimal is written as a fraction, as in `3 1/3 mm`.
-- Mistakes are reported a kind at a time: malformed marks (the first on each line), a missing facing,
-  contradictory declarations, and then marks that can't be mirrored.
+- Mistakes are reported a kind at a time: malformed marks (the first on each line), partly marked
+  turns, a missing facing, contradictory declarations, and then marks that can't be mirrored.
 - Input is UTF-8. Line endings and a byte-order mark are kept.
 - `--out` can't be the file that's named as the input.

@@ -46,6 +46,10 @@ clockwise and counterclockwise, CW and CCW, LH and RH, LHS and RHS, LAF and RAF,
 These may be marked, but never flip and aren't listed: front, back, rear, top, bottom, up, down,
 forward, backward, upward, downward, inward and outward.
 
+Mark the whole of a turn. One that flips is refused if it touches a letter, as in `a{cw}`, or comes
+after counter, anti or contra with only spaces, hyphens or line breaks between, as in
+`counter-{clockwise}`. To turn a real counter, write `the {fixed counter} {clockwise}`.
+
 **Facing.** `print` turns a facing into a sentence, such as "Face the back of the frame.", and a side
 of the sofa into the hand that it's on. So a facing has to come before the first side of the sofa.
 

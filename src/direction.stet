@@ -29,6 +29,14 @@ const unhanded_words: List<Text> = [
   "downward", "inward", "outward",
 ]
 
+// Put before a turn, each of these makes the other turn.
+pub const reversing_prefixes: List<Text> = ["counter", "anti", "contra"]
+
+// Spaces and hyphens, which writers put between the parts of a word like "counter-clockwise".
+pub fn is_joiner(c: Char) -> Bool {
+  c.is_space() or c is '-' | '\u{ad}' | '\u{2010}'..='\u{2015}' | '\u{2212}'
+}
+
 pub type Casing = lower | capitalized | upper
 
 pub data Word { opposites: Opposites, side: Side, casing: Casing }

@@ -5,6 +5,7 @@ import ./declared
 import ./mark { Distance }
 import ./mirror
 import ./parts { Parts }
+import ./turns
 
 pub type Instructions {
   pub readonly source: Text,
@@ -41,6 +42,7 @@ pub fn read(text: Str) -> Instructions {
   claim if succeeds { result.source == text }
 
   pieces = document.read(text)
+  turns.check(pieces)
   check_facing(pieces)
   known = declared.parts(pieces)
   image = mirror_pieces(pieces, known)

@@ -45,6 +45,19 @@ test "a distance with no known width is refused, and nothing is written" with sc
   })
 }
 
+test "a turn that's only partly marked is refused by every command" with scenarios {
+  with_tool(() => {
+    for command in ["check -", "mirror -", "print -"] {
+      expect run_command(command, input: `Turn it counter-{clockwise}.`) == CommandResult {
+        exit_code: 1,
+        stderr: `-:1:17: error: this turn is only partly marked; mark all of it, as in `
+          + `{counterclockwise}, or if "counter" is another word, write {fixed counter} and a space`
+          + "\n",
+      }
+    }
+  })
+}
+
 test "unmarked words are listed, and only check fails for them" with scenarios {
   with_tool(() => {
     input = "Go \{left},\nthen right."

@@ -1,0 +1,33 @@
+import ./words { Capitals }
+
+fn is_refused(text: Str) -> Bool {
+  check(document.read(text)) catch _ { return true }
+  false
+}
+
+test "a turn whose prefix is left outside the mark is refused" {
+  prefix = each(Capitals.all).apply(each("counter", "anti", "contra"))
+  gap = each("", "-", " ", " - ", "\u{2011}", "\u{2013}", "\u{ad}", "\u{a0}", "\n", "-\r\n  ")
+  expect is_refused("Turn it {prefix}{gap}\{{each("clockwise", "Counterclockwise", "CW")}}.")
+}
+
+test "so is one that touches any other letter" { expect is_refused(each(`a{cw}`, `C{CW}`)) }
+
+test "marking the prefix as fixed doesn't hide it" {
+  prefix = each(`{fixed counter}-`, `{fixed counter-}`, `{fixed counter-} `, `{fixed anti}`)
+  expect is_refused(prefix + `{clockwise}`)
+}
+
+test "a turn that's whole, or that never flips, is accepted" {
+  expect not is_refused(
+    each(
+      `{clockwise}`,
+      `Turn the {fixed counter} {clockwise}`,
+      `Face the counter, {clockwise}`,
+      `encounter {clockwise}, half-{clockwise} or 2{cw}`,
+      `counter {left} {clockwise}`,
+      `counter-{fixed clockwise}`,
+      `{fixed counter-clockwise}`,
+    )
+  )
+}
