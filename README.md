@@ -70,7 +70,9 @@ both hands, mark only the direction: `3 in from the {fixed left} edge`.
 **What's listed.** Any word above that flips, the other spellings anticlockwise, ACW, lefthand,
 righthand, lefthanded, righthanded, lefty and righty, and the exact name of a paired part, if they're
 outside a mark. Direction words are also listed in the name of a measured part that has no pair. Mark
-a word as `fixed` to take it off the list. Numbers outside marks aren't listed or changed.
+a word as `fixed` to take it off the list. Numbers outside marks aren't listed or changed. A turn
+with spaces or hyphens in it, such as "counter-clockwise" or "clock wise", is listed whole. A word
+that's split by a mark or a line break is only listed for the parts that are directions themselves.
 
 ## What's proved, checked and tested
 

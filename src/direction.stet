@@ -81,7 +81,19 @@ pub fn parse_word(text: Str) -> Word? {
     }
   }
 
-  none
+  parse_respelled_turn(text)
+}
+
+// Reads a spelling such as "counter-clockwise", so that a refusal can give the one to use.
+fn parse_respelled_turn(text: Str) -> Word? {
+  joined = Text.from_chars(text.chars.filter(c => not is_joiner(c))).lower_ascii()
+  prefix = try joined.strip_suffix("clockwise")
+  if not prefix.is_empty() and not reversing_prefixes.has(prefix) { return none }
+  Word {
+    opposites: :turn,
+    side: if prefix.is_empty() { :right } else { :left },
+    casing: casing_of(text),
+  }
 }
 
 pub fn Word.text(self) -> Text {

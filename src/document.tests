@@ -52,6 +52,9 @@ test "each line's mistake is reported where it is" {
 
 test "a spelling that couldn't be restored is refused, with the one to use" {
   expect reasons_for(each(`{lEft}`, `{ left }`)) == [`1:1: write this as {left}`]
+  expect reasons_for(each(`{counter-clockwise}`, `{anti clock-wise}`, `{anticlockwise}`))
+    == [`1:1: write this as {counterclockwise}`]
+  expect reasons_for(`{Clock-Wise}`) == [`1:1: write this as {Clockwise}`]
   expect reasons_for(`{1-6/8 in from the left edge of the rail}`)
     == [`1:1: write this as {1 3/4 in from the left edge of the rail}`]
 }

@@ -25,7 +25,7 @@ test "a distance is taken apart" {
 }
 
 test "a malformed mark says what's wrong" {
-  expect parse(each("", "lfet", "fixed", "part", "sofa clockwise", "anticlockwise")) fails :unknown
+  expect parse(each("", "lfet", "fixed", "part", "sofa clockwise", "unclockwise")) fails :unknown
   expect parse("facing north") fails :facing
   expect parse("pair LA-100") fails :pair
   expect parse(each("pair a |", "pair a | b | c", "width = 3 in")) fails :name

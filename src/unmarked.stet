@@ -15,6 +15,11 @@ const spellings: List<List<Char>> = Opposites.all.flat_map(row => [
   row.right.char_list(),
 ]) + other_spellings.map(word => word.char_list())
 
+// These are listed whole even with spaces or hyphens in them, so that a writer marks all of one.
+const long_turns: List<List<Char>> = direction.reversing_prefixes.map(
+  prefix => "{prefix}clockwise".char_list()
+) + ["clockwise".char_list()]
+
 table Kind    | label: Str {
   direction   | "direction"
   handed_part | "handed part"
@@ -68,8 +73,9 @@ fn direction_words(text: [Char], place: Place) -> List<Finding> {
     invariant start == 0 or start > text.size or not unicode.is_letter(text[start - 1])
     invariant lists_words(found, text, place.line, place.column, start)
 
-    end = word_end(text, start)
-    if is_direction(text[start..end]) {
+    turn_end = long_turn_end(text, start)
+    end = turn_end else word_end(text, start)
+    if turn_end is not none or is_direction(text[start..end]) {
       found.push(Finding { place: place.after(start), kind: :direction, words: text[start..end] })
     }
 
@@ -88,6 +94,35 @@ fn word_end(text: [Char], start: Size) -> Size {
   var end = start
   while end < text.size and unicode.is_letter(text[end]) { end += 1 }
   end
+}
+
+fn long_turn_end(text: [Char], start: Size) -> Size? {
+  require start <= text.size
+  claim if result is some(end) {
+    start <= end <= text.size and (end == text.size or not unicode.is_letter(text[end]))
+  }
+
+  for turn in long_turns {
+    end = spread_end(text, start, turn) else continue
+    if end == text.size or not unicode.is_letter(text[end]) { return end }
+  }
+
+  none
+}
+
+// Where the letters end, if they're at `start` with nothing but spaces and hyphens between them.
+fn spread_end(text: [Char], start: Size, letters: [Char]) -> Size? {
+  require start <= text.size
+  claim if result is some(end) { start <= end <= text.size }
+
+  var at = start
+  for letter in letters {
+    while start < at < text.size and direction.is_joiner(text[at]) { at += 1 }
+    if at == text.size or text[at].lower_ascii() != letter { return none }
+    at += 1
+  }
+
+  at
 }
 
 fn is_direction(word: [Char]) -> Bool {

@@ -30,11 +30,24 @@ test "no direction that a mirror leaves alone is listed" {
 test "words are found beside marks, hyphens and digits, and in other spellings" {
   expect listed("\{left}/right\r\ncounter-clockwise LH2 Anticlockwise \{\{left}}") == [
     `1:8 unmarked direction "right"`,
-    `2:9 unmarked direction "clockwise"`,
+    `2:1 unmarked direction "counter-clockwise"`,
     `2:19 unmarked direction "LH"`,
     `2:23 unmarked direction "Anticlockwise"`,
     `2:39 unmarked direction "left"`,
   ]
+}
+
+test "a turn is listed whole, wherever it has spaces or hyphens" {
+  gap = each("", "-", " ", " - ", "\u{2011}", "\u{ad}")
+  prefix = each("", "Counter{gap}", "anti{gap}", "CONTRA{gap}")
+  turn = "{prefix}clock{each("", gap)}wise"
+  expect listed("Go - {turn}-") == ["1:6 unmarked direction \"{turn}\""]
+}
+
+test "only a whole prefix is listed with a turn" {
+  expect listed("encounter clockwise") == [`1:11 unmarked direction "clockwise"`]
+  expect listed("counter, clockwise") == [`1:10 unmarked direction "clockwise"`]
+  expect listed("counter-sink the clock wisely, anti") == []
 }
 
 test "longer words, and directions that a mirror doesn't change, aren't listed" {
@@ -57,6 +70,7 @@ test "a paired part that isn't marked is listed" {
 
 table Token | text: Str        | listed_as: Str {
   direction | "Left"           | "direction"
+  turn      | "anti-clockwise" | "direction"
   label     | "RHF"            | "direction"
   part      | "Ä-1"            | "handed part"
   long_part | "Ä-1 b"          | "handed part"
