@@ -52,18 +52,29 @@ pub fn read(text: Str) -> Instructions {
 pub fn Instructions.mirrored_text(self) -> Text {
   claim result.bytes == document.source_of(@image)
 
-  // This holds only because it's checked below.
+  // These hold only because they're checked below.
+  claim have_same_contents(read(result).pieces, @image)
   claim document.source_of(read(result).image) == @source.bytes
 
   text = document.write(@image)
 
   // Nothing proves that a mirrored mark reads back as it was written, so this checks the text too.
   reread = read(text) catch _ { panic("the mirrored instructions can't be read") }
+  if not have_same_contents(reread.pieces, @image) {
+    panic("the mirrored instructions don't read back as they were written")
+  }
+
   if document.write(reread.image) != @source {
     panic("mirroring twice doesn't restore the instructions")
   }
 
   text
+}
+
+// Places are left out, since a mark moves when the one before it changes its length.
+fn have_same_contents(pieces: [Piece], others: [Piece]) -> Bool {
+  pieces.size == others.size
+    and every at in 0..pieces.size { pieces[at].content == others[at].content }
 }
 
 // Nobody could tell which hand a side of the sofa is on without knowing what the worker faces.

@@ -51,6 +51,22 @@ fn run(command: Command) -> u8 {
   claim never uses files except [files.read, write_output]
   claim never uses Stdout except [write_output]
 
+  // Each command writes its own result, for the text that was read.
+  claim before write_output(text, _, _) {
+    any instructions.read returned marked {
+      (any read_input returned input { input == marked.source }) and match command {
+        :mirror(_, _) => text == marked.mirrored_text()
+        :print(_, _) => text == sheet.text(marked)
+        :check(_) => true
+      }
+    }
+  }
+
+  // `check` passes only if nothing is unmarked.
+  claim if succeeds and command is :check(_) {
+    any instructions.read returned marked { (result == 0) == unmarked.find(marked).is_empty() }
+  }
+
   original = instructions.read(read_input(command.input()))
   match command {
     :mirror(file, output) => {
@@ -59,9 +75,9 @@ fn run(command: Command) -> u8 {
     }
     :print(file, output) => write_output(sheet.text(original), output, file)
     :check(file) => {
-      listing = warnings(original, file).map(warning => "{warning}\n").join("")
-      write_output(listing, Output { out: none }, file)
-      if not listing.is_empty() { return 1 }
+      lines = warnings(original, file).map(warning => "{warning}\n")
+      write_output(lines.join(""), Output { out: none }, file)
+      if not lines.is_empty() { return 1 }
     }
   }
 

@@ -36,3 +36,50 @@ test "declarations leave no blank lines, and other blank lines stay" {
 test "a line of declarations leaves nothing behind, even if it ends in a no-break space" {
   expect printed("\{pair a | b} \u{a0}\nGo.") == "Go."
 }
+
+// The model's worker stands somewhere, reads the sheet, and lays a tape along a rail. Lengths are
+// in tenths of a millimeter, and a position is from the sofa's left.
+table Stance    | label: Str      | half_turns: Int {
+  front         | "front"         | 0
+  back          | "back"          | 1
+  upturned      | "upturned"      | 1
+  upturned_back | "upturned back" | 2
+}
+
+data Hole { stance: Stance, tape: u16, is_from_left: Bool, is_fixed: Bool, is_sofas_side: Bool }
+
+fn millimeters(tenths: Int) -> Text {
+  if tenths % 10 == 0 { "{tenths / 10} mm" } else { "{tenths / 10}.{tenths % 10} mm" }
+}
+
+fn Hole.marked(self, width: Int) -> Text {
+  edge = (if @is_fixed { "fixed " } else { "" })
+    + (if @is_sofas_side { "sofa " } else { "" })
+    + (if @is_from_left { "left" } else { "right" })
+  tape = millimeters(Int(@tape) % (width + 1))
+  "\{facing {@stance.label}}\n\{{tape} from the {edge} end of the rail}\n"
+}
+
+fn drilled(line: Str, stance: Stance, width: Int) -> Int {
+  [number, "mm", "from", "the", side, "end", "of", "the", "rail"] =
+    line.words().list() else panic("not a distance")
+  (whole, tenth) = number.cut('.')
+  tape = (whole + (tenth else "0")).to_int() else panic("not a number")
+  is_from_sofas_left = (side == "left") == (stance.half_turns % 2 == 0)
+  if is_from_sofas_left { tape } else { width - tape }
+}
+
+test "the two hands' workers drill holes that mirror each other" (holes: List<Hole>, width: u16) {
+  marked = "\{width rail = {millimeters(width)}}\n" + holes.map(hole => hole.marked(width)).join("")
+  one = printed(marked)
+  other = printed(instructions.read(marked).mirrored_text())
+  for at, hole in holes {
+    position = drilled(one.lines()[2 * at + 1], hole.stance, width)
+    expect drilled(other.lines()[2 * at + 1], hole.stance, width) == width - position
+
+    tape = Int(hole.tape) % (Int(width) + 1)
+    if hole.is_sofas_side {
+      expect position == if hole.is_from_left { tape } else { width - tape }
+    }
+  }
+}
