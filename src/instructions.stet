@@ -1,7 +1,7 @@
 // A whole set of instructions, which has been checked and can be mirrored.
+import ./declared
 import ./direction { Direction }
 import ./document { Piece, Refused, Remark }
-import ./declared
 import ./mark { Distance }
 import ./mirror
 import ./parts { Parts }

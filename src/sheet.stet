@@ -147,8 +147,8 @@ spec fn sees_left_as_left(view: View?) -> Bool {
   is_behind == is_rolled_over
 }
 
-// The worker never drills in the wrong place. If both hands' sheets measure from the same side of
-// the worker, their numbers add up to the width that the writer declared. If not, they're equal.
+// If both hands' sheets measure from the same side of the worker, their numbers add up to the width
+// that the writer declared. If they measure from opposite sides, the numbers are equal.
 pub proof fn holes_mirror_each_other(marked: Instructions, at: Size, name: Text, width: Length) {
   require at < marked.pieces.size, declared.is_width(marked.pieces, name, width)
   claim if marked.pieces[at].content is :mark(:distance(original))

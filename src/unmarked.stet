@@ -10,15 +10,12 @@ const other_spellings: List<Text> = [
   "anticlockwise", "acw", "lefthand", "righthand", "lefthanded", "righthanded", "lefty", "righty",
 ]
 
-const spellings: List<List<Char>> = Opposites.all.flat_map(row => [
-  row.left.char_list(),
-  row.right.char_list(),
-]) + other_spellings.map(word => word.char_list())
+const markable: List<Text> = Opposites.all.flat_map(row => ["{row.left}", "{row.right}"])
+const spellings: List<List<Char>> = (markable + other_spellings).map(word => word.char_list())
 
 // These are listed whole even with spaces or hyphens in them, so that a writer marks all of one.
-const long_turns: List<List<Char>> = direction.reversing_prefixes.map(
-  prefix => "{prefix}clockwise".char_list()
-) + ["clockwise".char_list()]
+const long_turns: List<List<Char>> =
+  (direction.reversing_prefixes + [""]).map(prefix => "{prefix}clockwise".char_list())
 
 table Kind    | label: Str {
   direction   | "direction"
