@@ -11,6 +11,8 @@
   the sofa is printed as.
 - **Does a distance that keeps its number need a width?** It's refused without one too, since
   otherwise a misspelled handed part would go through without being swapped.
+- **Should a partly marked turn be refused, or only listed?** It's refused, since `mirror` carries on
+  past what it lists, and `counter-{clockwise}` can only give the other hand a wrong sheet.
 
 ## Rules that must always hold
 1. Mirroring twice gives me back my marked text, byte for byte.
@@ -26,6 +28,8 @@
   contradicted.
 - A part is in at most one pair, and the two share a width.
 - Part names are compared exactly, capitals included, and can't contain `|` or `=`.
+- A paired part's name isn't swapped or listed inside a longer name in a mark, as in a distance on
+  the `LA-100 cleat`. That part needs a pair of its own.
 - A whole distance inside `{fixed …}` is refused, since `fixed` was probably meant for its edge.
 - A metric length with no exact decimal is written as a fraction, as in `3 1/3 mm`.
 - Mistakes are reported a kind at a time: malformed marks (the first on each line), partly marked

@@ -46,9 +46,9 @@ clockwise and counterclockwise, CW and CCW, LH and RH, LHS and RHS, LAF and RAF,
 These may be marked, but never flip and aren't listed: front, back, rear, top, bottom, up, down,
 forward, backward, upward, downward, inward and outward.
 
-Mark the whole of a turn. One that flips is refused if it touches a letter, as in `a{cw}`, or comes
-after counter, anti or contra with only spaces, hyphens or line breaks between, as in
-`counter-{clockwise}`. To turn a real counter, write `the {fixed counter} {clockwise}`.
+Mark the whole of a turn. One that flips is refused if it comes straight after a letter from A to Z,
+as in `a{cw}`, or after counter, anti or contra with only spaces, hyphens or line breaks between, as
+in `counter-{clockwise}`. To turn a real counter, write `the {fixed counter} {clockwise}`.
 
 **Facing.** `print` turns a facing into a sentence, such as "Face the back of the frame.", and a side
 of the sofa into the hand that it's on. So a facing has to come before the first side of the sofa.
@@ -68,26 +68,43 @@ mark which of its faces you mean, as in `its {left} face`. For something that's 
 both hands, mark only the direction: `3 in from the {fixed left} edge`.
 
 **What's listed.** Any word above that flips, the other spellings anticlockwise, ACW, lefthand,
-righthand, lefthanded, righthanded, lefty and righty, and the exact name of a paired part, if they're
-outside a mark. Direction words are also listed in the name of a measured part that has no pair. Mark
-a word as `fixed` to take it off the list. Numbers outside marks aren't listed or changed. A turn
-with spaces or hyphens in it, such as "counter-clockwise" or "clock wise", is listed whole. A word
-that's split by a mark or a line break is only listed for the parts that are directions themselves.
+righthand, lefthanded, righthanded, lefty and righty, and the exact name of a paired part, if
+they're outside a mark. Direction words are also listed in the name of a measured part that has no
+pair. Mark a word as `fixed` to take it off the list. Numbers outside marks aren't listed or changed.
+
+A turn with spaces or hyphens in it, such as "counter-clockwise" or "clock wise", is listed whole.
+If a mark or a line break splits a word, only the parts that are direction words are listed.
 
 ## What's proved, checked and tested
 
-Proved, of the marks once they've been read:
+The proofs start from the prose and marks that were read, and cover the runs that finish. That the
+reader takes each mark for the right kind, and accepts every well-written one, is only tested.
+
+**Proved**
+- Reading loses nothing: the prose and marks, spelled out again, are the input byte for byte.
+- A part's partner is the one that the writer declared, and its width is the one declared for it or
+  its partner. A later declaration never changes an earlier one. Declarations are refused as
+  contradictory only if they are.
 - Mirroring a mark twice restores it, and a mirrored mark can always be mirrored again.
 - Fixed marks, facings, declarations and unmarked prose come out unchanged and in order.
-- Every other side and turn becomes its opposite, and a paired part becomes its partner.
-- A distance from a fixed left or right edge and its mirror image add up to exactly the part's
+- Every other side and turn becomes its opposite, and a paired part becomes its partner. Which words
+  are opposites, and how they're spelled, is only tested, against a list of them all.
+- A distance from a fixed left or right edge and its mirror image add up to exactly the declared
   width. One whose edge flips keeps its number. Neither is longer than the width.
-- A distance on a part with no known width is refused.
-- No output is written unless the instructions were read without a refusal.
+- A distance on a part with no known width is refused, and so is a side of the sofa before any facing.
+- A length is written exactly, with its own unit.
+- The sheet has the prose and each mark's words in order, with each side of the sofa as the hand that
+  it's on for the latest facing. It drops only declarations, and the lines that they leave blank.
+- On the two hands' sheets, a side or a turn is the same only if it's fixed. Two distances from the
+  same one of the worker's hands add up to the width, and two from opposite hands are equal.
+- Every unmarked direction word under "What's listed" is inside something that's listed, whatever
+  its capitals, and `check` passes only if nothing is. The words, line and column that are shown for
+  it are only tested.
+- No output is written unless the instructions were read without a refusal. What `mirror` and `print`
+  write is the mirror image, or the sheet, of the text that they read.
 
-Checked on every run of `mirror`: mirroring its output gives back the text that it read, as rebuilt
-from its prose and marks.
+**Checked on every run of `mirror`,** which stops without writing if either fails: its output reads
+back as the mirrored marks, and mirroring that output gives back the input byte for byte.
 
-Only tested: reading and spelling marks and numbers, that the rebuilt text is the input byte for
-byte, finding a part's declared width and partner, which words are opposites, the printed sheet, the
-list of unmarked words, and that `-o` writes all or nothing.
+**Only tested:** refusing a partly marked turn, listing a turn whole, listing paired parts, that
+nothing else is listed, counting lines and columns, the messages, and that `-o` writes all or nothing.
