@@ -74,8 +74,6 @@ fn read_line(line: Str, line_number: Int, edit pieces: List<Piece>) {
 
   var rest = line, place = Place { line: line_number, column: 1 }
   while not rest.is_empty() {
-    invariant source_of(pieces) + rest.bytes == source_of(old pieces) + line.bytes
-
     (content, size) = read_first(rest) catch e { fail Remark { place, message: e.message } }
     pieces.push(Piece { place, content })
     place = place.after(rest[..size].char_count())

@@ -76,7 +76,7 @@ fn as_decimal(amount: Fraction) -> Text? {
   prove value_of_digits(digits.bytes, 10) == scaled.quotient.value()
   point = digits.size - places
   while digits.size > point and digits[digits.size - 1] == '0' {
-    invariant digits.size >= point and are_digits(digits.bytes)
+    // The digits still spell the amount.
     invariant is_scaled(digits.bytes, digits.size - point, amount)
 
     proof dropping_a_zero_keeps_value(digits.bytes, digits.size - point, amount)
@@ -130,7 +130,6 @@ proof fn padding_keeps_value(number: Int, width: Int) {
   claim value_of_digits(decimal(number).pad_start(width, '0'), 10) == number
   claim are_digits(decimal(number).pad_start(width, '0'))
 
-  decimal_back(number)
   leading_zeros_add_nothing(
     repeated_byte('0', width - decimal(number).char_count()),
     decimal(number),

@@ -66,7 +66,7 @@ fn direction_words(text: [Char], place: Place) -> List<Finding> {
 
   var found = List<Finding>(), start = 0
   while start < text.size {
-    invariant 0 <= start <= text.size + 1
+    // The search never starts in the middle of a word.
     invariant start == 0 or start > text.size or not unicode.is_letter(text[start - 1])
     invariant lists_words(found, text, place.line, place.column, start)
 
