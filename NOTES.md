@@ -35,4 +35,5 @@
 - Mistakes are reported a kind at a time: malformed marks (the first on each line), partly marked
   turns, a missing facing, contradictory declarations, and then marks that can't be mirrored.
 - Input is UTF-8. Line endings and a byte-order mark are kept.
-- `--out` can't be the file that's named as the input.
+- `--out` can't be the input's file, under any name, even if that's read by `- < FILE`. Where a pipe's
+  text came from can't be known.

@@ -1,6 +1,7 @@
 // The command line. Only this module reads or writes anything.
 import cli
 import io
+import system
 import ./document { Refused, Remark }
 import ./instructions { Instructions }
 import ./sheet
@@ -45,14 +46,21 @@ fn Command.input(self) -> cli.FileOrDash {
   }
 }
 
+fn Command.out(self) -> Path? {
+  match self {
+    :mirror(_, output) | :print(_, output) => output.out?.path()
+    :check(_) => none
+  }
+}
+
 fn run(command: Command) -> u8 {
   // Instructions that are refused write nothing.
-  claim before write_output(_, _, _) { instructions.read returned _ }
+  claim before write_output(_, _) { instructions.read returned _ }
   claim never uses files except [files.read, write_output]
   claim never uses Stdout except [write_output]
 
   // Each command writes its own result, for the text that was read.
-  claim before write_output(text, _, _) {
+  claim before write_output(text, _) {
     any instructions.read returned marked {
       (any read_input returned input { input == marked.source }) and match command {
         :mirror(_, _) => text == marked.mirrored_text()
@@ -67,16 +75,19 @@ fn run(command: Command) -> u8 {
     any instructions.read returned marked { (result == 0) == unmarked.find(marked).is_empty() }
   }
 
+  out = command.out()
+  if out is some(path) and is_input(path, command.input()) { fail WouldOverwriteInput {} }
+
   original = instructions.read(read_input(command.input()))
   match command {
-    :mirror(file, output) => {
+    :mirror(file, _) => {
       for warning in warnings(original, file) { io.print_error(warning) }
-      write_output(original.mirrored_text(), output, file)
+      write_output(original.mirrored_text(), out)
     }
-    :print(file, output) => write_output(sheet.text(original), output, file)
+    :print(_, _) => write_output(sheet.text(original), out)
     :check(file) => {
       lines = warnings(original, file).map(warning => "{warning}\n")
-      write_output(lines.join(""), Output { out: none }, file)
+      write_output(lines.join(""), out)
       if not lines.is_empty() { return 1 }
     }
   }
@@ -89,15 +100,14 @@ fn read_input(file: cli.FileOrDash) -> Text {
   contents.into_text() else fail NotUtf8 {}
 }
 
-fn write_output(text: Str, output: Output, input: cli.FileOrDash) {
-  if output.out is some(out)
-      and input.path() is some(source)
-      and io.is_same_file(source, out.path()) {
-    fail WouldOverwriteInput {}
-  }
-
-  io.save_or_print(output.out?.path(), add => add(text))
+// Ask before reading, since standard input no longer says what file it is after that.
+fn is_input(path: Path, input: cli.FileOrDash) -> Bool {
+  if input.path() is some(source) { return io.is_same_file(source, path) }
+  :ok(redirected) = Stdin.stat_file() else return false
+  io.stat(path) is some(existing) and existing.is_same_file(redirected)
 }
+
+fn write_output(text: Str, out: Path?) { io.save_or_print(out, add => add(text)) }
 
 fn warnings(original: Instructions, file: cli.FileOrDash) -> List<Text> {
   unmarked.find(original).map(finding => located(file, "warning", finding.remark()))
