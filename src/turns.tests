@@ -31,3 +31,7 @@ test "a turn that's whole, or that never flips, is accepted" {
     )
   )
 }
+
+test "a prefix that's wrapped at the end of a line is still part of the turn" {
+  expect is_refused("Swing the hook coun-\nter-\{clockwise}.")
+}

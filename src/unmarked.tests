@@ -100,3 +100,12 @@ test "just the unmarked words and parts are listed, each where it is" (items: Li
 
   expect listed(text) == expected
 }
+
+test "a turn that's wrapped at the end of a line is listed" {
+  expect listed("Swing the hook clock-\nwise.") == [`1:16 unmarked direction "clock- wise"`]
+}
+
+test "a paired part's name that's wrapped at the end of a line is listed" {
+  expect listed("\{pair inner arm | outer arm}\nFit the inner\narm.")
+    == [`2:9 unmarked handed part "inner arm"`]
+}
