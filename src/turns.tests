@@ -35,3 +35,11 @@ test "a turn that's whole, or that never flips, is accepted" {
 test "a prefix that's wrapped at the end of a line is still part of the turn" {
   expect is_refused("Swing the hook coun-\nter-\{clockwise}.")
 }
+
+test "a prefix is part of the turn wherever it's broken, unless it's the end of a longer word" {
+  prefix = each("counter", "Anti", "CONTRA")
+  at = each(1..=prefix.size)
+  broken = prefix[..at] + each(words.breaks) + prefix[at..]
+  expect is_refused("Turn it {broken}{each("", "-", " ")}\{clockwise}")
+  expect not is_refused("Turn it en{broken} \{clockwise}")
+}

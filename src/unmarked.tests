@@ -109,3 +109,30 @@ test "a paired part's name that's wrapped at the end of a line is listed" {
   expect listed("\{pair inner arm | outer arm}\nFit the inner\narm.")
     == [`2:9 unmarked handed part "inner arm"`]
 }
+
+test "a turn or a paired part is listed once and whole, wherever it's broken" {
+  (kind, whole) = each(
+    ("direction", "clockwise"),
+    ("direction", "Counterclockwise"),
+    ("direction", "anti-clockwise"),
+    ("handed part", "LA-100"),
+    ("handed part", "côté B"),
+  )
+  chars = whole.char_list()
+  at = each(1..chars.size)
+
+  // A break takes the place of a space or a hyphen, if there's one.
+  broken = Text.from_chars(chars[..at]).trim_end_chars(ascii_set(" -"))
+    + each(words.breaks)
+    + Text.from_chars(chars[at..]).trim_start_chars(ascii_set(" -"))
+  last_line = broken.count("\n") + 3
+  expect listed("\{pair LA-100 | côté B}\n\{up} {broken}.\nGo left.") == [
+    "2:6 unmarked {kind} \"{broken.words().list().join(" ")}\"",
+    "{last_line}:4 unmarked direction \"left\"",
+  ]
+}
+
+test "nothing is joined across a mark or punctuation" {
+  between = each(`{up}`, `{fixed -}`, `{{`, ".\n", "s\n")
+  expect listed("\{pair LA-100 | RA-100} clock-{between}wise LA-{between}100") == []
+}

@@ -40,3 +40,16 @@ pub fn Capitals.apply(self, word: Str) -> Text {
     :upper => word.upper_ascii()
   }
 }
+
+// What an editor or a word processor may leave where it breaks a word, or keeps it from breaking.
+pub const breaks: List<Text> = [
+  "-\n",
+  "-\r\n   ",
+  "\n",
+  "\u{ad}",
+  "\u{ad}\n",
+  "\u{200b}",
+  "\u{2060}",
+  "\u{a0}",
+  "\u{2011}",
+]
