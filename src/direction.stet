@@ -1,4 +1,5 @@
 // Direction words, and the ways that a worker can face the frame.
+import unicode
 
 pub type Side = left | right
 
@@ -32,9 +33,10 @@ const unhanded_words: List<Text> = [
 // Put before a turn, each of these makes the other turn.
 pub const reversing_prefixes: List<Text> = ["counter", "anti", "contra"]
 
-// Spaces and hyphens, which writers put between the parts of a word like "counter-clockwise".
+// Spaces, hyphens and invisible characters, which come between the parts of a word like
+// "counter-clockwise".
 pub fn is_joiner(c: Char) -> Bool {
-  c.is_space() or c is '-' | '\u{ad}' | '\u{2010}'..='\u{2015}' | '\u{2212}'
+  c.is_space() or c is '-' | '\u{2010}'..='\u{2015}' | '\u{2212}' or unicode.is_default_ignorable(c)
 }
 
 pub type Casing = lower | capitalized | upper

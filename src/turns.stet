@@ -25,28 +25,32 @@ fn is_flipping_turn(piece: Piece) -> Bool {
 }
 
 // The letters at the end of these pieces, if a turn that came next would be read as one word with
-// them. It looks back over line breaks, since text is often wrapped at a hyphen.
+// them. It looks back over line breaks, since text is often wrapped at a hyphen or a syllable.
 fn unmarked_start(earlier: [Piece]) -> Text? {
-  var next: Char? = none  // the first of the spaces and hyphens that have been passed
+  var word = ""
+  var next: Char? = none  // the first of the spaces and hyphens that have just been passed
   for piece in reverse earlier {
-    text = match piece.content {
+    var text: Str = match piece.content {
       :prose(words) | :mark(:fixed(words)) => words
       else => return none
     }
 
-    (rest, gap) = unicode.split_suffix_where(text, direction.is_joiner)
-    if not gap.is_empty() { next = gap.chars.first() }
-    if rest.is_empty() { continue }
+    loop {
+      (rest, gap) = unicode.split_suffix_where(text, direction.is_joiner)
+      if not gap.is_empty() { next = gap.chars.first() }
+      if rest.is_empty() { break }
 
-    // Marking a word as fixed says that it stands alone, but only if a space follows it.
-    if piece.content is :mark(_) and next is some(after) and after.is_space() { return none }
+      // Marking a word as fixed says that it stands alone, but only if a space follows it.
+      if piece.content is :mark(_) and next is some(after) and after.is_space() { return none }
 
-    word = unicode.split_suffix_where(rest, c => c is 'a'..='z' | 'A'..='Z').1
-    is_touching = next is none and not word.is_empty()
-    return if is_touching or direction.reversing_prefixes.has(word.lower_ascii()) {
-      word
-    } else {
-      none
+      (before, letters) = unicode.split_suffix_where(rest, c => c is 'a'..='z' | 'A'..='Z')
+      if letters.is_empty() { return none }
+
+      word = letters + word
+      lower = word.lower_ascii()
+      if next is none or direction.reversing_prefixes.has(lower) { return word }
+      if not direction.reversing_prefixes.any(prefix => prefix.ends_with(lower)) { return none }
+      text = before
     }
   }
 
