@@ -136,3 +136,10 @@ test "nothing is joined across a mark or punctuation" {
   between = each(`{up}`, `{fixed -}`, `{{`, ".\n", "s\n")
   expect listed("\{pair LA-100 | RA-100} clock-{between}wise LA-{between}100") == []
 }
+
+test "a paired part is listed in the name of a measured part that has no pair" {
+  text = `{1 in from the left edge of the LA-100 cleat} {width LA-100 cleat = 4 in}`
+    + `{pair LA-100 | RA-100}`
+  expect listed(text) == [`1:33 unmarked handed part "LA-100"`]
+  expect listed(text + `{pair LA-100 cleat | RA-100 cleat}`) == []
+}
