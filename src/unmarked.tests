@@ -143,3 +143,12 @@ test "a paired part is listed in the name of a measured part that has no pair" {
   expect listed(text) == [`1:33 unmarked handed part "LA-100"`]
   expect listed(text + `{pair LA-100 cleat | RA-100 cleat}`) == []
 }
+
+test "a measured name with no pair is searched just as prose is" (tokens: List<Token>) {
+  name = "the "
+    + tokens.filter(token => not token.text.has('}')).map(token => "{token.text}, ").join("")
+    + "cleat"
+  declarations = "\{pair Ä-1 | Ä-1 b} \{width {name} = 2 in}\n"
+  distance = "1 in from the top edge of the {name}"
+  expect listed("{declarations}\{{distance}}") == listed("{declarations} {distance}")
+}
