@@ -110,7 +110,7 @@ fn is_input(path: Path, input: cli.FileOrDash) -> Bool {
 fn write_output(text: Str, out: Path?) { io.save_or_print(out, add => add(text)) }
 
 fn warnings(original: Instructions, file: cli.FileOrDash) -> List<Text> {
-  unmarked.find(original).map(finding => located(file, "warning", finding.remark()))
+  unmarked.remarks(original).map(remark => located(file, "warning", remark))
 }
 
 // It's in the form that compilers use, so that an editor can jump to the place.

@@ -22,58 +22,90 @@ table Kind    | label: Str {
   handed_part | "handed part"
 }
 
-pub type Finding { place: Place, kind: Kind, words: List<Char> }
+// `start` counts characters from the beginning of the instructions.
+pub type Finding { start: Int, kind: Kind, words: List<Char> }
 
-pub fn Finding.remark(self) -> Remark {
-  Remark { place: @place, message: "unmarked {@kind.label} \"{Text.from_chars(@words)}\"" }
-}
+// It stands in for each character that isn't searched. No word or name can have it.
+const blank = '{'
 
-// The findings are in the order of the text.
-pub fn find(original: Instructions) -> List<Finding> {
-  claim every piece in original.pieces { lists_every_direction(result, piece, original.known) }
+// What to tell the writer about each finding.
+pub fn remarks(original: Instructions) -> List<Remark> {
+  claim result.size == find(original).size
 
-  name_sizes = original.known.handed_name_sizes()
-  var found = List<Finding>()
-  for piece in original.pieces {
-    found.append(find_in_piece(piece, original.known, name_sizes))
+  findings = find(original)
+  source = original.source.char_list()
+  var described = List<Remark>(), place = Place { line: 1, column: 1 }, at = 0
+  for finding in findings {
+    while at < finding.start {
+      place = if source[at] == '\n' {
+        Place { line: place.line + 1, column: 1 }
+      } else {
+        place.after(1)
+      }
+
+      at += 1
+    }
+
+    on_one_line = Text.from_chars(finding.words).words().list().join(" ")
+    described.push(Remark { place, message: "unmarked {finding.kind.label} \"{on_one_line}\"" })
   }
 
+  described
+}
+
+// The findings are in the order of the text. It's searched as a whole, since what's listed may be
+// wrapped over lines.
+pub fn find(original: Instructions) -> List<Finding> {
+  claim lists_every_direction(result, original)
+
+  text = original.pieces.flat_map(piece => searched_text(piece, original.known))
+  var found = direction_words(text)
+  found.append(handed_parts(text, original.known))
+  found.sort_by(finding => finding.start)
   found
 }
 
-fn find_in_piece(piece: Piece, known: Parts, name_sizes: [Int]) -> List<Finding> {
-  claim lists_every_direction(result, piece, known)
-
-  match piece.content {
-    :prose(prose) => {
-      var found = direction_words(prose.char_list(), piece.place)
-      found.append(handed_parts(prose, piece.place, known, name_sizes))
-      found.sort_by(finding => finding.place.column)
-      found
-    }
-    // A "left rail" that was never paired keeps its name, even inside a mark.
-    :mark(marked) if marked is :distance(distance) and not known.is_handed(distance.part) => {
-      before_name = marked.text().char_count() - distance.part.char_count() - 1
-      direction_words(distance.part.char_list(), piece.place.after(before_name))
-    }
-    :mark(_) | :brace(_) => []
+// The piece as it's written, with what's marked blanked out.
+fn searched_text(piece: Piece, known: Parts) -> List<Char> {
+  claim if piece.content is :prose(prose) {
+    result == prose.chars.remaining()
+  } else {
+    result.first() == blank and result.last() == blank
   }
+
+  claim if piece.content is :mark(:distance(distance)) and not known.is_handed(distance.part) {
+    result.ends_with([blank] + distance.part.chars.remaining() + [blank])
+  }
+
+  marked = match piece.content {
+    :prose(prose) => return prose.char_list()
+    :brace(_) => return [blank, blank]
+    :mark(found) => found
+  }
+
+  // A "left rail" that was never paired keeps its name, even inside a mark.
+  name: List<Char> = match marked {
+    :distance(distance) if not known.is_handed(distance.part) => distance.part.char_list()
+    else => []
+  }
+
+  [blank] + List.filled(marked.text().char_count() - name.size - 2, blank) + name + [blank]
 }
 
 // A word is a run of letters, so there's a "left" in "left-arm" and none in "cleft".
-fn direction_words(text: [Char], place: Place) -> List<Finding> {
-  claim lists_words(result, text, place.line, place.column, text.size)
+fn direction_words(text: [Char]) -> List<Finding> {
+  claim lists_words(result, text, text.size)
 
   var found = List<Finding>(), start = 0
   while start < text.size {
     // The search never starts in the middle of a word.
     invariant start == 0 or start > text.size or not unicode.is_letter(text[start - 1])
-    invariant lists_words(found, text, place.line, place.column, start)
+    invariant lists_words(found, text, start)
 
     turn_end = long_turn_end(text, start)
     end = turn_end else word_end(text, start)
     if turn_end is not none or is_direction(text[start..end]) {
-      found.push(Finding { place: place.after(start), kind: :direction, words: text[start..end] })
+      found.push(Finding { start, kind: :direction, words: text[start..end] })
     }
 
     start = end + 1
@@ -140,15 +172,17 @@ fn is_spelled(word: [Char], spelling: [Char]) -> Bool {
   true
 }
 
-fn handed_parts(text: Str, start: Place, known: Parts, name_sizes: [Int]) -> List<Finding> {
-  var found = List<Finding>(), place = start, is_inside_word = false
-  for (at, c) in unicode.char_indices(text) {
-    if not is_inside_word and leading_name(text[at..], known, name_sizes) is some(name) {
-      found.push(Finding { place, kind: :handed_part, words: name.char_list() })
+fn handed_parts(text: [Char], known: Parts) -> List<Finding> {
+  name_sizes = known.handed_name_sizes()
+  whole = Text.from_chars(text)
+  var found = List<Finding>(), start = 0, is_inside_word = false
+  for (at, c) in unicode.char_indices(whole) {
+    if not is_inside_word and leading_name(whole[at..], known, name_sizes) is some(name) {
+      found.push(Finding { start, kind: :handed_part, words: name.char_list() })
     }
 
     is_inside_word = is_letter_or_digit(c)
-    place = place.after(1)
+    start += 1
   }
 
   found
@@ -179,29 +213,17 @@ const promised: List<List<Char>> = """
 
 const knows_promised: Bool = promised.all(word => spellings.has(word))
 
-spec fn lists_every_direction(found: [Finding], piece: Piece, known: Parts) -> Bool {
-  match piece.content {
-    :prose(prose) => {
-      text = prose.chars.remaining()
-      lists_words(found, text, piece.place.line, piece.place.column, text.size)
-    }
-    :mark(marked) if marked is :distance(distance) and not known.is_handed(distance.part) => {
-      // The name ends just before the mark's closing brace.
-      name = distance.part.chars.remaining()
-      column = piece.place.column + marked.text().char_count() - 1 - distance.part.char_count()
-      lists_words(found, name, piece.place.line, column, name.size)
-    }
-    else => true
-  }
+spec fn lists_every_direction(found: [Finding], original: Instructions) -> Bool {
+  text = original.pieces.flat_map(piece => searched_text(piece, original.known))
+  lists_words(found, text, text.size)
 }
 
-// Each direction word that starts before `limit` is inside a finding. The text is at this line and
-// column.
-spec fn lists_words(found: [Finding], text: [Char], line: Int, column: Int, limit: Int) -> Bool {
+// Each direction word that starts before `limit` is inside a finding.
+spec fn lists_words(found: [Finding], text: [Char], limit: Int) -> Bool {
   every start in 0..min(limit, text.size) {
     every end in start + 1..=text.size {
       if is_word(text, start, end) and is_promised(text[start..end]) {
-        any finding in found { covers(finding, line, column + start, column + end) }
+        any finding in found { covers(finding, start, end) }
       }
     }
   }
@@ -216,9 +238,8 @@ spec fn is_word(text: [Char], start: Int, end: Int) -> Bool {
 
 spec fn is_promised(word: [Char]) -> Bool { promised.has(word.map(c => c.lower_ascii())) }
 
-spec fn covers(finding: Finding, line: Int, first_column: Int, end_column: Int) -> Bool {
+spec fn covers(finding: Finding, start: Int, end: Int) -> Bool {
   finding.kind == :direction
-    and finding.place.line == line
-    and finding.place.column <= first_column
-    and end_column <= finding.place.column + finding.words.size
+    and finding.start <= start
+    and end <= finding.start + finding.words.size
 }

@@ -1,8 +1,7 @@
 import ./words { Capitals }
 
 fn listed(text: Str) -> List<Text> {
-  find(instructions.read(text))
-    .map(finding => finding.remark())
+  remarks(instructions.read(text))
     .map(remark => "{remark.place.line}:{remark.place.column} {remark.message}")
 }
 
