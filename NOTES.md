@@ -28,8 +28,9 @@
   contradicted.
 - A part is in at most one pair, and the two share a width.
 - Part names are compared exactly, capitals included, and can't contain `|` or `=`.
-- A paired part's name isn't swapped or listed inside a longer name in a mark, as in a distance on
-  the `LA-100 cleat`. That part needs a pair of its own.
+- A paired part's name isn't swapped inside a longer name in a mark, as in a distance on the
+  `LA-100 cleat`. It's listed until that part has a pair of its own.
+- Inside a turn or a name, an invisible character such as a zero-width space counts as a hyphen.
 - A whole distance inside `{fixed …}` is refused, since `fixed` was probably meant for its edge.
 - A metric length with no exact decimal is written as a fraction, as in `3 1/3 mm`.
 - Mistakes are reported a kind at a time: malformed marks (the first on each line), partly marked

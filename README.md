@@ -68,12 +68,14 @@ mark which of its faces you mean, as in `its {left} face`. For something that's 
 both hands, mark only the direction: `3 in from the {fixed left} edge`.
 
 **What's listed.** Any word above that flips, the other spellings anticlockwise, ACW, lefthand,
-righthand, lefthanded, righthanded, lefty and righty, and the exact name of a paired part, if
-they're outside a mark. Direction words are also listed in the name of a measured part that has no
-pair. Mark a word as `fixed` to take it off the list. Numbers outside marks aren't listed or changed.
+righthand, lefthanded, righthanded, lefty and righty, and the name of a paired part, with the
+capitals that it was declared with, if they're outside a mark. They're also listed in the name of a
+measured part that has no pair, such as the `LA-100 cleat`. Mark a word as `fixed` to take it off the
+list, or give the measured part a pair. Numbers outside marks aren't listed or changed.
 
-A turn with spaces or hyphens in it, such as "counter-clockwise" or "clock wise", is listed whole.
-If a mark or a line break splits a word, only the parts that are direction words are listed.
+A spelled-out turn or a part's name is listed whole, whatever spaces, hyphens or line breaks are in
+it, as in "counter-clockwise", "clock wise" or "LA 100". If a mark splits a word, only the parts
+that are direction words are listed.
 
 ## What's proved, checked and tested
 

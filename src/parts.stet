@@ -30,10 +30,7 @@ pub fn Parts.new() -> Parts { Parts { partners: Map(), widths: Map() } }
 
 pub fn Parts.is_handed(self, name: Str) -> Bool { @partners.has(name) }
 
-// The different sizes of the handed parts' names, in bytes, with the longest first.
-pub fn Parts.handed_name_sizes(self) -> List<Int> {
-  Set.of(@partners.map((name, _) => name.size)).keys().sorted().reversed()
-}
+pub fn Parts.handed_names(self) -> List<Text> { @partners.keys() }
 
 // The part that takes this one's place in the mirror image, which is itself if it isn't handed.
 pub fn Parts.opposite(self, name: Str) -> Text {
@@ -58,8 +55,6 @@ pub fn Parts.add_pair(edit self, one: Str, other: Str) {
 
   claim every name: Text {
     if (old self).width(name) is some(width) { @width(name) == width }
-
-    // It leaves what was declared before as it was.
   }
 
   if one == other { fail Conflict.own_partner(one) }

@@ -173,32 +173,56 @@ fn is_spelled(word: [Char], spelling: [Char]) -> Bool {
 }
 
 fn handed_parts(text: [Char], known: Parts) -> List<Finding> {
-  name_sizes = known.handed_name_sizes()
-  whole = Text.from_chars(text)
-  var found = List<Finding>(), start = 0, is_inside_word = false
-  for (at, c) in unicode.char_indices(whole) {
-    if not is_inside_word and leading_name(whole[at..], known, name_sizes) is some(name) {
-      found.push(Finding { start, kind: :handed_part, words: name.char_list() })
+  names = Names(known.handed_names())
+  var found = List<Finding>()
+  for start in 0..text.size {
+    if start > 0 and is_letter_or_digit(text[start - 1]) { continue }
+    if names.longest_at_start(text[start..]) is some(size) {
+      found.push(Finding { start, kind: :handed_part, words: text[start..start + size] })
     }
-
-    is_inside_word = is_letter_or_digit(c)
-    start += 1
   }
 
   found
 }
 
-// Trying each size, and not each name, keeps this quick however many pairs there are.
-fn leading_name(text: Str, known: Parts, name_sizes: [Int]) -> Text? {
-  for size in name_sizes {
-    name = text.slice(0, size) else continue
-    if known.is_handed(name)
-        and unicode.split_prefix_where(text[size..], is_letter_or_digit).0.is_empty() {
-      return name
+// Names without their spaces and hyphens, so that they're found however the text is wrapped. Having
+// every beginning of one keeps the search quick however many there are.
+type Names { whole: Set<Text>, beginnings: Set<Text> }
+
+fn Names.new(names: [Text]) -> Names {
+  var whole = Set<Text>(), beginnings = Set<Text>()
+  for name in names {
+    var joined = ""
+    for c in name.chars {
+      if is_skipped(c, joined) { continue }
+      joined.push_char(c)
+      beginnings.add(joined)
     }
+
+    whole.add(joined)
   }
 
-  none
+  Names { whole, beginnings }
+}
+
+// How many characters the name takes, if the text begins with one.
+fn Names.longest_at_start(self, text: [Char]) -> Size? {
+  var joined = "", longest: Size? = none
+  for at, c in text {
+    if is_skipped(c, joined) { continue }
+    joined.push_char(c)
+    if not @beginnings.has(joined) { break }
+
+    is_inside_word = text.get(at + 1) is some(next) and is_letter_or_digit(next)
+    if @whole.has(joined) and not is_inside_word { longest = at + 1 }
+  }
+
+  longest
+}
+
+// A hyphen at the start counts, or a part named "-1" would be found in every "1".
+fn is_skipped(c: Char, earlier: Str) -> Bool {
+  direction.is_joiner(c) and not earlier.chars.all(direction.is_joiner)
 }
 
 fn is_letter_or_digit(c: Char) -> Bool { unicode.is_letter(c) or unicode.is_digit(c) }

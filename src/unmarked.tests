@@ -67,6 +67,14 @@ test "a paired part that isn't marked is listed" {
   ]
 }
 
+test "a name's spaces and hyphens don't matter, unless it starts with one" {
+  expect listed("\{pair LA-100 | -1}\nLA100, LA 100, 1, -1, - 1, LA-1000") == [
+    `2:1 unmarked handed part "LA100"`,
+    `2:8 unmarked handed part "LA 100"`,
+    `2:19 unmarked handed part "-1"`,
+  ]
+}
+
 table Token | text: Str        | listed_as: Str {
   direction | "Left"           | "direction"
   turn      | "anti-clockwise" | "direction"
