@@ -43,3 +43,7 @@ test "a misplaced fixed doesn't hide a distance from the mirror" {
   expect parse("fixed 3 in from the left edge of the rail") fails :fixed
   expect parse("fixed 3 turns clockwise") == :fixed("3 turns clockwise")
 }
+
+test "a misplaced fixed is refused when the distance has an inch sign" {
+  expect parse(`fixed 3" from the left edge of the rail`) fails :fixed
+}
