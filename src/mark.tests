@@ -47,3 +47,28 @@ test "a misplaced fixed doesn't hide a distance from the mirror" {
 test "a misplaced fixed is refused when the distance has an inch sign" {
   expect parse(`fixed 3" from the left edge of the rail`) fails :fixed
 }
+
+test "a misplaced fixed is refused however the distance is written" {
+  amount = each("3", "12-3/8", ".5", "½", "1,200", "2 ft 3", "2' 3")
+  unit = each(" in", "in", " in.", `"`, "”", " Inches", "mm", " centimetres", " ft")
+  origin = each(
+    "from the left edge of the rail",
+    "from right end of rail",
+    "FROM THE LEFT",
+    "from the sofa right-hand corner of the LA-100",
+    "in from the rail's left side",
+  )
+  expect parse("fixed {amount}{unit} {origin}") fails :fixed
+}
+
+test "fixed words that aren't a length from a side are accepted" {
+  words = each(
+    "3rd hole from the left",
+    "2 screws from the right-hand bin",
+    "in from the left",
+    "2 in left-hand screw from the kit",
+    "3 in from the screw, clockwise",
+    "3 in from the upright",
+  )
+  expect parse("fixed {words}") == :fixed(words)
+}
