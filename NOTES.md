@@ -31,7 +31,8 @@
 - A paired part's name isn't swapped inside a longer name in a mark, as in a distance on the
   `LA-100 cleat`. It's listed until that part has a pair of its own.
 - Inside a turn or a name, an invisible character such as a zero-width space counts as a hyphen.
-- A whole distance inside `{fixed …}` is refused, since `fixed` was probably meant for its edge.
+- A whole distance inside `{fixed …}` is refused, since `fixed` was probably meant for its edge. So
+  are fixed words that start with a length from the left or the right, as in `{fixed 3" from left}`.
 - A metric length with no exact decimal is written as a fraction, as in `3 1/3 mm`.
 - Mistakes are reported a kind at a time: malformed marks (the first on each line), partly marked
   turns, a missing facing, contradictory declarations, and then marks that can't be mirrored.

@@ -1,4 +1,5 @@
 // What a writer can put between braces.
+import unicode
 import ./direction { Direction, View }
 import ./length { Length }
 
@@ -15,10 +16,13 @@ pub type EdgeNoun = edge | end | side
 
 pub data Distance { length: Length, edge: Direction, noun: EdgeNoun, part: Text }
 
+const misplaced_fixed = `put "fixed" before the edge: {3 in from the fixed left edge of the PART}, `
+  + `or for the same place on both hands, write 3 in from the {fixed left} edge`
+
 pub table Malformed | message: Str {
   unknown           | "this isn't a direction or any other mark that I know"
   distance          | `write a distance as {3 1/2 in from the [fixed] [sofa] left edge of the PART}`
-  fixed             | `put "fixed" before the edge: {3 in from the fixed left edge of the PART}`
+  fixed             | misplaced_fixed
   length            | "write a length as 12 3/8 in, 314.5 mm or 31 cm"
   facing            | "the worker can be facing front, back, upturned or upturned back"
   pair              | `write a pair as {pair ONE PART | THE OTHER}`
@@ -36,7 +40,7 @@ pub fn parse(inside: Str) -> Mark {
       // The sofa's side isn't printed as it's written, even if it never flips.
       some(found) if found.heading is :sofa(_) => :direction(found)
       // As plain words it would stay put, where the writer probably meant to fix just its edge.
-      _ if is_distance(words) => fail Malformed.fixed
+      _ if is_distance(words) or resembles_distance(words) => fail Malformed.fixed
       else => :fixed(words)
     }
     ("part", some(name)) => :part(parse_name(name))
@@ -100,6 +104,26 @@ fn parse_distance(body: Str) -> Distance {
 fn is_distance(body: Str) -> Bool {
   _ = parse_distance(body) catch _ { return false }
   true
+}
+
+const unit_words: List<Text> = """
+  in ins inch inches ft foot feet mm cm m millimeter millimeters millimetre millimetres
+  centimeter centimeters centimetre centimetres meter meters metre metres
+  """.words()
+  .map(word => "{word}")
+
+// It gives a length from the left or the right in any spelling, such as 3" from left end.
+fn resembles_distance(text: Str) -> Bool {
+  if text.chars.first() is some(first) and unicode.is_letter(first) { return false }
+
+  lower = text.lower_ascii()
+  words =
+    unicode.split_where(lower, c => not unicode.is_letter(c)).filter(word => not word.is_empty())
+  from = words.find("from") else return false
+  words[..from].all(word => unit_words.has(word))
+    and words[from..].any(
+      word => direction.parse_word(word) is some(found) and found.opposites.names_side
+    )
 }
 
 fn parse_length(text: Str) -> Length { length.parse(text.trim()) else fail Malformed.length }
