@@ -1,6 +1,20 @@
 # Notes
 
 ## Open questions
+- **Should a number just before a distance be refused?** It isn't, since it may be a step's or a
+  hole's number. But on a 72 in rail, `12 {3/8 in from the fixed left end of the rail}` mirrors to
+  "12 71 5/8 in", and `hole 2 {71 5/8 in from …}` to "hole 2 3/8 in", with no warning.
+- **Should a part's name be listed whatever its capitals?** It isn't, so with `{pair inner arm |
+  outer arm}`, a sentence that starts "Inner arm" keeps that arm, with no warning. So do plurals.
+  Ignoring capitals would list every "a" for a part named A.
+- **Which other words does the factory use for a hand?** LSF and RSF, L and R, L.H., "leftside" and
+  "LeftArm" aren't listed, and can't be marked as directions.
+- **Should other partly marked words be refused?** `up{right}` becomes "upleft". A turn's prefix isn't
+  seen past punctuation, so `*counter*-{clockwise}` becomes "*counter*-counterclockwise".
+- **How should a writer clear a measured name that's the same for both hands?** A distance on the
+  `right-angle bracket` is always listed, so `check` fails until the part is renamed.
+- **Should `{fixed sofa left corner}` be refused?** It's plain fixed words, and printed as "sofa left
+  corner". Only `{fixed sofa left} corner` is printed as the worker's hand.
 - **Which way round is an upturned frame?** Tipped onto its back and over, it keeps its left at the
   worker's left. Rolled end over end, it doesn't. So writers say which rail the worker then faces:
   `{facing upturned}` is the front, and `{facing upturned back}` the back.
@@ -21,11 +35,12 @@
 4. A hole lands exactly at the mirror image of where it was, with no rounding, and never off the
    side of its part. If its edge is fixed, it's still measured from that edge.
 5. A distance on a part with no known width is refused, and refused instructions write nothing.
-6. I'm told of every direction word that nobody marked.
+6. I'm told of every direction word that nobody marked, however the lines are wrapped.
+7. `--out` never replaces the file that's being read.
 
 ## Other rules
 - Pairs and widths hold for the whole file, wherever they're declared. One may be repeated, but not
-  contradicted.
+  contradicted. Units are never converted, so 10 mm contradicts 1 cm.
 - A part is in at most one pair, and the two share a width.
 - Part names are compared exactly, capitals included, and can't contain `|` or `=`.
 - A paired part's name isn't swapped inside a longer name in a mark, as in a distance on the

@@ -65,7 +65,8 @@ of the sofa into the hand that it's on. So a facing has to come before the first
 width, and is swapped if it's one of a pair. A distance from the left or the right has to be in the
 width's unit, and no longer than it. A distance locates a point, so measure to a block's center, or
 mark which of its faces you mean, as in `its {left} face`. For something that's in the same place on
-both hands, mark only the direction: `3 in from the {fixed left} edge`.
+both hands, mark only the direction: `3 in from the {fixed left} edge`. A distance inside
+`{fixed …}` is refused, since it could mean either.
 
 **What's listed.** Any word above that flips, the other spellings anticlockwise, ACW, lefthand,
 righthand, lefthanded, righthanded, lefty and righty, and the name of a paired part, with the
@@ -86,27 +87,29 @@ reader takes each mark for the right kind, and accepts every well-written one, i
 - Reading loses nothing: the prose and marks, spelled out again, are the input byte for byte.
 - A part's partner is the one that the writer declared, and its width is the one declared for it or
   its partner. A later declaration never changes an earlier one. Declarations are refused as
-  contradictory only if they are.
+  contradictory only if they are, or if they give one width in two units.
 - Mirroring a mark twice restores it, and a mirrored mark can always be mirrored again.
 - Fixed marks, facings, declarations and unmarked prose come out unchanged and in order.
 - Every other side and turn becomes its opposite, and a paired part becomes its partner. Which words
   are opposites, and how they're spelled, is only tested, against a list of them all.
 - A distance from a fixed left or right edge and its mirror image add up to exactly the declared
-  width. One whose edge flips keeps its number. Neither is longer than the width.
+  width. One whose edge flips keeps its number. Neither is longer than the width. A distance from
+  the top, the front or the like isn't compared with anything.
 - A distance on a part with no known width is refused, and so is a side of the sofa before any facing.
 - A length is written exactly, with its own unit.
 - The sheet has the prose and each mark's words in order, with each side of the sofa as the hand that
   it's on for the latest facing. It drops only declarations, and the lines that they leave blank.
 - On the two hands' sheets, a side or a turn is the same only if it's fixed. Two distances from the
   same one of the worker's hands add up to the width, and two from opposite hands are equal.
-- Every unmarked direction word under "What's listed" is inside something that's listed, whatever
-  its capitals, and `check` passes only if nothing is. The words, line and column that are shown for
-  it are only tested.
+- Every unmarked direction word under "What's listed" is found, whatever its capitals, if it's in one
+  piece. `check` passes only if nothing is found. Printing the list is only tested.
 - No output is written unless the instructions were read without a refusal. What `mirror` and `print`
-  write is the mirror image, or the sheet, of the text that they read.
+  hand over to be written is the mirror image, or the sheet, of the text that they read.
 
 **Checked on every run of `mirror`,** which stops without writing if either fails: its output reads
 back as the mirrored marks, and mirroring that output gives back the input byte for byte.
 
-**Only tested:** refusing a partly marked turn, listing a turn whole, listing paired parts, that
-nothing else is listed, counting lines and columns, the messages, and that `-o` writes all or nothing.
+**Only tested:** refusing a partly marked turn or a distance inside `{fixed …}`, finding a turn that
+has spaces, hyphens or line breaks in it, finding paired parts, that nothing else is listed, counting
+lines and columns, the messages, and reading and writing the files. That includes that `-o` writes all
+or nothing, and never replaces the input.
