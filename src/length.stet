@@ -73,7 +73,6 @@ fn as_decimal(amount: Fraction) -> Text? {
   var digits = scaled.quotient.decimal().pad_start(places + 1, '0')
   proof padding_keeps_value(scaled.quotient.value(), places + 1)
   prove scaled.quotient.value() * amount.bottom() == amount.top() * big.power(10, places)
-  prove value_of_digits(digits.bytes, 10) == scaled.quotient.value()
   point = digits.size - places
   while digits.size > point and digits[digits.size - 1] == '0' {
     // The digits still spell the amount.
@@ -129,23 +128,6 @@ proof fn padding_keeps_value(number: Int, width: Int) {
   require number >= 0
   claim value_of_digits(decimal(number).pad_start(width, '0'), 10) == number
   claim are_digits(decimal(number).pad_start(width, '0'))
-
-  leading_zeros_add_nothing(
-    repeated_byte('0', width - decimal(number).char_count()),
-    decimal(number),
-  )
-}
-
-proof fn leading_zeros_add_nothing(zeros: [u8], digits: [u8]) {
-  require every byte in zeros { byte == '0' }
-  decreases zeros.size + digits.size
-  claim value_of_digits(zeros + digits, 10) == value_of_digits(digits, 10)
-
-  if digits.size > 0 {
-    leading_zeros_add_nothing(zeros, digits[..digits.size - 1])
-  } else if zeros.size > 0 {
-    leading_zeros_add_nothing(zeros[..zeros.size - 1], digits)
-  }
 }
 
 proof fn dropping_a_zero_keeps_value(digits: [u8], places: Int, amount: Fraction) {

@@ -100,6 +100,8 @@ fn direction_words(text: [Char]) -> List<Finding> {
   while start < text.size {
     // The search never starts in the middle of a word.
     invariant start == 0 or start > text.size or not unicode.is_letter(text[start - 1])
+
+    // Every direction word that it has passed is listed.
     invariant lists_words(found, text, start)
 
     turn_end = long_turn_end(text, start)
