@@ -58,6 +58,47 @@ test "a turn that's only partly marked is refused by every command" with scenari
   })
 }
 
+test "a number that runs into a recalculated distance is refused by every command" with scenarios {
+  (input, place) = each(
+    ("\{width rail = 72 in}\nDrill 12 \{3/8 in from the fixed left end of the rail}.\n", "2:10"),
+    (
+      "\{width rail = 72 in}\n\{facing back}\nDrill hole 2\n"
+        + "\{71 5/8 in from the fixed sofa right end of the rail}.\n",
+      "4:1",
+    ),
+    ("\{width rail = 900 mm}\nDrill 12.\{5 mm from the fixed left end of the rail}.\n", "2:10"),
+  )
+  with_tool(() => {
+    for command in ["check -", "mirror -", "print -", "mirror - -o old", "print - -o old"] {
+      expect run_command(command, input: input) == CommandResult {
+        exit_code: 1,
+        stderr: "-:{place}: error: a number runs into this distance; put the whole number inside "
+          + "the mark, or part them with a word or a comma and a space\n",
+      }
+    }
+
+    expect read_file("old") == "old"
+  })
+}
+
+test "a number may be set apart from a distance, or come before one that's kept" with scenarios {
+  input = """
+    \{width rail = 72 in}
+    2. \{3 in from the fixed left end of the rail}, drill hole 2, \{71 5/8 in from the fixed left end of the rail}.
+    Fit block 4 \{3 in from the left end of the rail} and block 5 \{1 in from the fixed top edge of the rail}.
+
+    """
+  output = """
+    \{width rail = 72 in}
+    2. \{69 in from the fixed left end of the rail}, drill hole 2, \{3/8 in from the fixed left end of the rail}.
+    Fit block 4 \{3 in from the right end of the rail} and block 5 \{1 in from the fixed top edge of the rail}.
+
+    """
+  with_tool(() => {
+    expect run_command("mirror -", input: input) == CommandResult { stdout: output }
+  })
+}
+
 test "unmarked words are listed, and only check fails for them" with scenarios {
   with_tool(() => {
     input = "Go \{left},\nthen right."
