@@ -1,0 +1,83 @@
+// These read the two hands' sheets as a worker would, to see whether a number joins a distance.
+import ./document { Refused }
+import ./instructions
+import ./sheet
+
+// What may come between a number and a distance. The only N in a text is the one for its number.
+table Between | text: Str {
+  nothing     | ""
+  space       | " "
+  no_break    | "\u{a0}"
+  hyphen      | "-"
+  dash        | "–"
+  invisible   | "\u{200b}"
+  line_break  | "\r\n"
+  point       | "."
+  comma       | ","
+  slash       | "/"
+  colon       | ":"
+  word        | "é"
+  brace       | `}}`
+  direction   | `{left}`
+  facing      | `{facing back}`
+  pair        | `{pair a1 | b1}`
+  width_line  | "\{width post = 2 in}\n"
+  fixed_digit | `{fixed 2}`
+  fixed_dash  | `{fixed -}`
+  fixed_point | `{fixed .}`
+  part        | `{part a1}`
+  dash_part   | `{part -}`
+  its_partner | `{part c}`
+}
+
+type Gap = List<Between> where it.size <= 6
+
+const declarations = `{facing front} {width rail = 72 in} {pair a1 | b1} {pair - | c}`
+
+fn is_refused(text: Str) -> Bool {
+  _ = instructions.read(declarations + text) catch Refused(refused) {
+    expect refused.reasons.all(reason => reason.message.contains("number"))
+    return true
+  }
+
+  false
+}
+
+fn runs_in(printed: Str) -> Bool {
+  (_, some(rest)) = printed.cut('N') else panic("the number is missing")
+  (gap, some(_)) = rest.cut_text("36 in") else panic("the distance is missing")
+  seen = gap.replace("\u{200b}", "")
+  seen is "." | "," | "/" or seen.chars.all(c => c is ' ' | '\u{a0}' | '-' | '–' | '\r' | '\n')
+}
+
+// A letter stands in for the number, so that both sheets can be printed even if it's refused.
+fn expect_refusal_to_match_sheets(gap: [Between]) {
+  rest = gap.map(between => between.text).join("") + `{36 in from the fixed left end of the rail}`
+  one = instructions.read("{declarations}N{rest}")
+  other = instructions.read(one.mirrored_text())
+  is_misread = runs_in(sheet.text(one)) or runs_in(sheet.text(other))
+  for hand in [one, other] {
+    expect is_refused(hand.source[declarations.size..].replace("N", "12")) == is_misread
+  }
+}
+
+test "both hands are refused just when a number would run into a distance on either sheet" {
+  expect_refusal_to_match_sheets([each(Between.all), each(Between.all)])
+}
+
+test "that holds however much comes between them" (gap: Gap) { expect_refusal_to_match_sheets(gap) }
+
+test "any digit is refused before any edge that's fixed at the left or the right" {
+  edge = "fixed {each("", "sofa ")}{each("left", "RIGHT", "Leftmost")}"
+  expect is_refused("M{each(0..10)} \{3 in from the {edge} end of the rail}")
+}
+
+test "a number may come before a distance that keeps its own" {
+  edge = each("left", "sofa right", "top", "fixed top")
+  expect not is_refused("12{each("", " ", ".")}\{3 in from the {edge} end of the rail}")
+}
+
+test "only an unmarked digit from 0 to 9 counts as a number" {
+  distance = `{3 in from the fixed left end of the rail}`
+  expect not is_refused("{each("", "½", "٣", `{fixed 12}`, `{part a1}`, distance)} {distance}")
+}
