@@ -1,9 +1,6 @@
 # Notes
 
 ## Open questions
-- **Should a number just before a distance be refused?** It isn't, since it may be a step's or a
-  hole's number. But on a 72 in rail, `12 {3/8 in from the fixed left end of the rail}` mirrors to
-  "12 71 5/8 in", and `hole 2 {71 5/8 in from …}` to "hole 2 3/8 in", with no warning.
 - **Should a part's name be listed whatever its capitals?** It isn't, so with `{pair inner arm |
   outer arm}`, a sentence that starts "Inner arm" keeps that arm, with no warning. So do plurals.
   Ignoring capitals would list every "a" for a part named A.
@@ -29,7 +26,8 @@
   past what it lists, and `counter-{clockwise}` can only give the other hand a wrong sheet.
 
 ## Rules that must always hold
-1. Mirroring twice gives me back my marked text, byte for byte.
+1. If one hand is accepted, so is the other, and mirroring twice gives me back my marked text, byte
+   for byte.
 2. What I marked as fixed never flips, and what I didn't mark is never changed.
 3. Every marked side, turn and handed part becomes its opposite, whichever way the worker faces.
 4. A hole lands exactly at the mirror image of where it was, with no rounding, and never off the
@@ -37,6 +35,8 @@
 5. A distance on a part with no known width is refused, and refused instructions write nothing.
 6. I'm told of every direction word that nobody marked, however the lines are wrapped.
 7. `--out` never replaces the file that's being read.
+8. A number that I left outside a mark never runs into a recalculated distance, on either hand's
+   sheet.
 
 ## Other rules
 - Pairs and widths hold for the whole file, wherever they're declared. One may be repeated, but not
@@ -48,9 +48,12 @@
 - Inside a turn or a name, an invisible character such as a zero-width space counts as a hyphen.
 - A whole distance inside `{fixed …}` is refused, since `fixed` was probably meant for its edge. So
   are fixed words that start with a length from the left or the right, as in `{fixed 3" from left}`.
+- What comes between a number and a distance is judged as it's printed, on both hands' sheets. So a
+  declaration or an invisible character doesn't part them, and `{fixed -}` is a hyphen.
 - A metric length with no exact decimal is written as a fraction, as in `3 1/3 mm`.
 - Mistakes are reported a kind at a time: malformed marks (the first on each line), partly marked
-  turns, a missing facing, contradictory declarations, and then marks that can't be mirrored.
+  turns, a missing facing, contradictory declarations, marks that can't be mirrored, and then
+  numbers that run into distances.
 - Input is UTF-8. Line endings and a byte-order mark are kept.
 - `--out` can't be the input's file, under any name, even if that's read by `- < FILE`. Where a pipe's
   text came from can't be known.

@@ -68,6 +68,13 @@ mark which of its faces you mean, as in `its {left} face`. For something that's 
 both hands, mark only the direction: `3 in from the {fixed left} edge`. A distance inside
 `{fixed …}` is refused, since it could mean either.
 
+Keep other numbers apart from a distance that's recalculated. One from a fixed left or right edge,
+the sofa's included, is refused if it comes after an unmarked digit from 0 to 9, with nothing between
+them, or only spaces, hyphens and line breaks, or just one `.`, `,` or `/` and no space. Put the whole
+number inside the mark, or part them with a word or a comma and a space. So `hole 2 {3 in …}` and
+`12.{5 mm …}` are refused, while `hole 2, {3 in …}` and `2. {3 in …}` are accepted. A marked digit
+doesn't count, so it's up to you to put a comma in `{part LA-100}, {3 in …}`.
+
 **What's listed.** Any word above that flips, the other spellings anticlockwise, ACW, lefthand,
 righthand, lefthanded, righthanded, lefty and righty, and the name of a paired part, with the
 capitals that it was declared with, if they're outside a mark. They're also listed in the name of a
@@ -109,7 +116,7 @@ reader takes each mark for the right kind, and accepts every well-written one, i
 **Checked on every run of `mirror`,** which stops without writing if either fails: its output reads
 back as the mirrored marks, and mirroring that output gives back the input byte for byte.
 
-**Only tested:** refusing a partly marked turn or a distance inside `{fixed …}`, finding a turn that
-has spaces, hyphens or line breaks in it, finding paired parts, that nothing else is listed, counting
-lines and columns, the messages, and reading and writing the files. That includes that `-o` writes all
-or nothing, and never replaces the input.
+**Only tested:** refusing a partly marked turn, a distance inside `{fixed …}` or a number that runs
+into a distance, finding a turn that has spaces, hyphens or line breaks in it, finding paired parts,
+that nothing else is listed, counting lines and columns, the messages, and reading and writing the
+files. That includes that `-o` writes all or nothing, and never replaces the input.

@@ -4,6 +4,7 @@ import ./direction { Direction }
 import ./document { Piece, Refused, Remark }
 import ./mark { Distance }
 import ./mirror
+import ./numbers
 import ./parts { Parts }
 import ./turns
 
@@ -46,6 +47,7 @@ pub fn read(text: Str) -> Instructions {
   check_facing(pieces)
   known = declared.parts(pieces)
   image = mirror_pieces(pieces, known)
+  numbers.check(pieces, image)
   Instructions { source: text, pieces, known, image }
 }
 

@@ -1,5 +1,4 @@
 // These read the two hands' sheets as a worker would, to see whether a number joins a distance.
-import ./document { Refused }
 import ./instructions
 import ./sheet
 

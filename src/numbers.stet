@@ -1,0 +1,54 @@
+// Refuses a number that would be read as part of a recalculated distance. The mirror would keep the
+// number and change the rest, which makes "hole 2 3/8 in" of hole 2 {71 5/8 in from ...}.
+import unicode
+import ./direction
+import ./document { Piece, Refused, Remark }
+
+const message = "a number runs into this distance; put the whole number inside the mark, "
+  + "or part them with a word or a comma and a space"
+
+// It looks at both hands, since a part that's named between the two differs from one to the other.
+pub fn check(pieces: [Piece], image: [Piece]) {
+  require image.size == pieces.size
+
+  var reasons = List<Remark>()
+  for at, piece in pieces {
+    if is_recalculated(piece) and (ends_in_number(pieces[..at]) or ends_in_number(image[..at])) {
+      reasons.push(Remark { place: piece.place, message })
+    }
+  }
+
+  if not reasons.is_empty() { fail Refused { reasons } }
+}
+
+fn is_recalculated(piece: Piece) -> Bool {
+  piece.content is :mark(:distance(distance))
+    and distance.edge.is_fixed
+    and distance.edge.heading is not :unhanded(_)
+}
+
+// Whether a distance that came next on the sheet would be read as one with an unmarked digit.
+fn ends_in_number(earlier: [Piece]) -> Bool {
+  var gap = List<Char>()  // what can be seen after the digit, in no particular order
+  for piece in reverse earlier {
+    text: Str = match piece.content {
+      :prose(words) | :mark(:fixed(words) | :part(words)) => words
+      :mark(:pair(_, _) | :width(_, _)) => ""  // The sheet leaves these out.
+      :brace(_) | :mark(:direction(_) | :distance(_) | :facing(_)) => return false
+    }
+
+    (rest, end) = unicode.split_suffix_where(text, c => direction.is_joiner(c) or is_separator(c))
+    gap.append(end.chars.filter(c => not unicode.is_default_ignorable(c)))
+    last = rest.bytes.last() else continue
+    return piece.content is :prose(_) and last.is_digit() and can_be_in_number(gap)
+  }
+
+  false
+}
+
+// As in 12 3/8, 12-3/8 and 12.5, but not in "12, 3/8".
+fn can_be_in_number(gap: [Char]) -> Bool {
+  gap.all(direction.is_joiner) or (gap is [only] and is_separator(only))
+}
+
+fn is_separator(c: Char) -> Bool { c is '.' | ',' | '/' }
