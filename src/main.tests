@@ -110,6 +110,29 @@ test "unmarked words are listed, and only check fails for them" with scenarios {
   })
 }
 
+test "a paired part is listed in other capitals, unless it has only one letter" with scenarios {
+  input = """
+    \{pair inner arm | outer arm}
+    \{pair A1 | A2}
+    \{pair LA-100 | RA-100}
+    Inner arm first, then the OUTER
+    ARM and la-100.
+    Use a 1/4 in bit and a2 screws on A2 and both inner arms.
+
+    """
+  stdout = """
+    sofa.txt:4:1: warning: unmarked handed part "Inner arm"
+    sofa.txt:4:27: warning: unmarked handed part "OUTER ARM"
+    sofa.txt:5:9: warning: unmarked handed part "la-100"
+    sofa.txt:6:35: warning: unmarked handed part "A2"
+
+    """
+  with_tool(() => {
+    write_file("sofa.txt", input)
+    expect run_command("check sofa.txt") == CommandResult { exit_code: 1, stdout }
+  })
+}
+
 test "the input is never overwritten" with scenarios {
   with_tool(() => {
     expect run_command("mirror left -o ./left").exit_code == 2
