@@ -159,3 +159,45 @@ test "a measured name with no pair is searched just as prose is" (tokens: List<T
   distance = "1 in from the top edge of the {name}"
   expect listed("{declarations}\{{distance}}") == listed("{declarations} {distance}")
 }
+
+// Each bit says whether one character is a capital, if it's a letter from A to Z.
+fn with_capitals(name: Str, bits: Int) -> Text {
+  var written = ""
+  for at, c in name.char_list() {
+    written.push_char(if (bits >> at) % 2 == 1 { c.upper_ascii() } else { c.lower_ascii() })
+  }
+
+  written
+}
+
+test "a name with two letters is listed in any capitals, and any other in its own" {
+  (name, letters) =
+    each(("Arm", 3), ("LA-1", 2), ("a b", 2), ("Äb", 2), ("A", 1), ("a1", 1), ("1-B", 1), ("12", 0))
+  written = with_capitals(name, each(0..2.pow(name.char_count())))
+  place = each(
+    " 1 in from the top edge of the {written} cleat",
+    "\{1 in from the top edge of the {written} cleat}",
+  )
+  found = listed("\{pair {name} | other} \{width {written} cleat = 2 in}\n{place}")
+  is_listed = letters >= 2 or written == name
+  expect found == if is_listed { ["2:32 unmarked handed part \"{written}\""] } else { [] }
+}
+
+test "where names overlap or differ only in capitals, the longest is listed once" {
+  pairs = `{pair A | b} {pair a1 | B1} {pair a post | A POST} {pair Arm | arm post}`
+  (written, name) = each(
+    ("A", "A"),
+    ("A posts", "A"),
+    ("A Post", "A Post"),
+    ("a1", "a1"),
+    ("ARM", "ARM"),
+    ("Arm post", "Arm post"),
+  )
+  expect listed("{pairs}\n{written}, a, A1, B, b1") == ["2:1 unmarked handed part \"{name}\""]
+}
+
+test "only the capitals of A to Z are passed over, and only in what's listed" {
+  pair = `{pair Äb | inner arm} `
+  expect listed(pair + "äb, Inner arms") == []
+  expect instructions.read(pair + `{part Inner arm}`) fails document.Refused { reasons: [_] }
+}
