@@ -1,9 +1,6 @@
 # Notes
 
 ## Open questions
-- **Should a part's name be listed whatever its capitals?** It isn't, so with `{pair inner arm |
-  outer arm}`, a sentence that starts "Inner arm" keeps that arm, with no warning. So do plurals.
-  Ignoring capitals would list every "a" for a part named A.
 - **Which other words does the factory use for a hand?** LSF and RSF, L and R, L.H., "leftside" and
   "LeftArm" aren't listed, and can't be marked as directions.
 - **Should other partly marked words be refused?** `up{right}` becomes "upleft". A turn's prefix isn't
@@ -42,7 +39,10 @@
 - Pairs and widths hold for the whole file, wherever they're declared. One may be repeated, but not
   contradicted. Units are never converted, so 10 mm contradicts 1 cm.
 - A part is in at most one pair, and the two share a width.
-- Part names are compared exactly, capitals included, and can't contain `|` or `=`.
+- Declarations and marks compare part names exactly, capitals included. A name can't contain `|` or
+  `=`.
+- A letter of any alphabet counts toward the two that let a name be listed in other capitals.
+- Where several paired names start at one place, the longest is listed, and it takes in the others.
 - A paired part's name isn't swapped inside a longer name in a mark, as in a distance on the
   `LA-100 cleat`. It's listed until that part has a pair of its own.
 - Inside a turn or a name, an invisible character such as a zero-width space counts as a hyphen.

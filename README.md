@@ -76,10 +76,14 @@ number inside the mark, or part them with a word or a comma and a space. So `hol
 doesn't count, so it's up to you to put a comma in `{part LA-100}, {3 in …}`.
 
 **What's listed.** Any word above that flips, the other spellings anticlockwise, ACW, lefthand,
-righthand, lefthanded, righthanded, lefty and righty, and the name of a paired part, with the
-capitals that it was declared with, if they're outside a mark. They're also listed in the name of a
-measured part that has no pair, such as the `LA-100 cleat`. Mark a word as `fixed` to take it off the
-list, or give the measured part a pair. Numbers outside marks aren't listed or changed.
+righthand, lefthanded, righthanded, lefty and righty, and the name of a paired part, if they're
+outside a mark. They're also listed in the name of a measured part that has no pair, such as the
+`LA-100 cleat`. Mark a word as `fixed` to take it off the list, or give the measured part a pair.
+Numbers outside marks aren't listed or changed.
+
+A part's name is listed whatever the capitals of its letters A to Z, and is quoted as it's written.
+But a name with fewer than two letters, such as `A` or `A1`, needs its declared capitals, so that
+"a 1/4 in bit" isn't listed. Plurals aren't listed.
 
 A spelled-out turn or a part's name is listed whole, whatever spaces, hyphens or line breaks are in
 it, as in "counter-clockwise", "clock wise" or "LA 100". If a mark splits a word, only the parts

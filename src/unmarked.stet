@@ -188,20 +188,20 @@ fn handed_parts(text: [Char], known: Parts) -> List<Finding> {
 }
 
 // Names without their spaces and hyphens, so that they're found however the text is wrapped. Having
-// every beginning of one keeps the search quick however many there are.
+// every beginning of one, in lower case, keeps the search quick however many there are.
 type Names { whole: Set<Text>, beginnings: Set<Text> }
 
 fn Names.new(names: [Text]) -> Names {
   var whole = Set<Text>(), beginnings = Set<Text>()
   for name in names {
-    var joined = ""
-    for c in name.chars {
-      if is_skipped(c, joined) { continue }
-      joined.push_char(c)
-      beginnings.add(joined)
+    compared = as_compared(name.char_list())
+    var beginning = ""
+    for c in compared.chars {
+      beginning.push_char(c.lower_ascii())
+      beginnings.add(beginning)
     }
 
-    whole.add(joined)
+    whole.add(compared)
   }
 
   Names { whole, beginnings }
@@ -209,17 +209,27 @@ fn Names.new(names: [Text]) -> Names {
 
 // How many characters the name takes, if the text begins with one.
 fn Names.longest_at_start(self, text: [Char]) -> Size? {
-  var joined = "", longest: Size? = none
+  var beginning = "", longest: Size? = none
   for at, c in text {
-    if is_skipped(c, joined) { continue }
-    joined.push_char(c)
-    if not @beginnings.has(joined) { break }
+    if is_skipped(c, beginning) { continue }
+    beginning.push_char(c.lower_ascii())
+    if not @beginnings.has(beginning) { break }
 
     is_inside_word = text.get(at + 1) is some(next) and is_letter_or_digit(next)
-    if @whole.has(joined) and not is_inside_word { longest = at + 1 }
+    if not is_inside_word and @whole.has(as_compared(text[..at + 1])) { longest = at + 1 }
   }
 
   longest
+}
+
+// A name with one letter keeps its capitals, or a part named "A" would be found in every "a".
+fn as_compared(name: [Char]) -> Text {
+  var joined = ""
+  for c in name {
+    if not is_skipped(c, joined) { joined.push_char(c) }
+  }
+
+  if joined.char_list().count(unicode.is_letter) < 2 { joined } else { joined.lower_ascii() }
 }
 
 // A hyphen at the start counts, or a part named "-1" would be found in every "1".
