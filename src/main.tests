@@ -133,6 +133,35 @@ test "a paired part is listed in other capitals, unless it has only one letter" 
   })
 }
 
+test "LSF and RSF flip as LAF and RAF do" with scenarios {
+  fixed = `{fixed RSF} carton, {fixed L/H} thread` + "\n"
+  with_tool(() => {
+    expect run_command("mirror -", input: `{LSF} sofa, {rsf} chaise, {Lsf} label, ` + fixed)
+      == CommandResult { stdout: `{RSF} sofa, {lsf} chaise, {Rsf} label, ` + fixed }
+  })
+}
+
+test "the factory's own words for a hand are listed" with scenarios {
+  input = """
+    LSF sofa, L/H arm, r.h. post, Leftside.
+    Turn C.C.W. then C.W
+    L-bracket, L/R, LeftArm, 5 gal/h, rail/hook, \{fixed R/H} thread
+
+    """
+  stdout = """
+    -:1:1: warning: unmarked direction "LSF"
+    -:1:11: warning: unmarked direction "L/H"
+    -:1:20: warning: unmarked direction "r.h"
+    -:1:31: warning: unmarked direction "Leftside"
+    -:2:6: warning: unmarked direction "C.C.W"
+    -:2:18: warning: unmarked direction "C.W"
+
+    """
+  with_tool(() => {
+    expect run_command("check -", input: input) == CommandResult { exit_code: 1, stdout }
+  })
+}
+
 test "the input is never overwritten" with scenarios {
   with_tool(() => {
     expect run_command("mirror left -o ./left").exit_code == 2
