@@ -242,16 +242,19 @@ fn is_letter_or_digit(c: Char) -> Bool { unicode.is_letter(c) or unicode.is_digi
 // The words that README.md promises to list. They're written out, and not taken from `spellings`.
 const promised: List<List<Char>> = """
   left right leftmost rightmost leftward rightward leftwards rightwards clockwise counterclockwise
-  cw ccw lh rh lhs rhs laf raf lhf rhf anticlockwise acw lefthand righthand lefthanded righthanded
-  lefty righty
+  cw ccw lh rh lhs rhs laf raf lhf rhf lsf rsf anticlockwise acw lefthand righthand lefthanded
+  righthanded lefty righty leftside rightside
   """.words()
   .map(word => word.char_list())
+
+const promised_abbreviations: List<List<Char>> =
+  "l/h r/h l.h r.h c.w c.c.w".words().map(word => word.char_list())
 
 const knows_promised: Bool = promised.all(word => spellings.has(word))
 
 spec fn lists_every_direction(found: [Finding], original: Instructions) -> Bool {
   text = original.pieces.flat_map(piece => searched_text(piece, original.known))
-  lists_words(found, text, text.size)
+  lists_words(found, text, text.size) and lists_abbreviations(found, text, text.size)
 }
 
 // Each direction word that starts before `limit` is inside a finding.
@@ -265,11 +268,30 @@ spec fn lists_words(found: [Finding], text: [Char], limit: Int) -> Bool {
   }
 }
 
+// So is each abbreviation.
+spec fn lists_abbreviations(found: [Finding], text: [Char], limit: Int) -> Bool {
+  every start in 0..min(limit, text.size) {
+    every end in start + 1..=text.size {
+      if is_abbreviation(text, start, end) {
+        any finding in found { covers(finding, start, end) }
+      }
+    }
+  }
+}
+
 spec fn is_word(text: [Char], start: Int, end: Int) -> Bool {
+  stands_alone(text, start, end) and every at in start..end { unicode.is_letter(text[at]) }
+}
+
+spec fn is_abbreviation(text: [Char], start: Int, end: Int) -> Bool {
+  stands_alone(text, start, end)
+    and promised_abbreviations.has(text[start..end].map(c => c.lower_ascii()))
+}
+
+spec fn stands_alone(text: [Char], start: Int, end: Int) -> Bool {
   0 <= start < end <= text.size
     and (start == 0 or not unicode.is_letter(text[start - 1]))
     and (end == text.size or not unicode.is_letter(text[end]))
-    and every at in start..end { unicode.is_letter(text[at]) }
 }
 
 spec fn is_promised(word: [Char]) -> Bool { promised.has(word.map(c => c.lower_ascii())) }

@@ -201,3 +201,38 @@ test "only the capitals of A to Z are passed over, and only in what's listed" {
   expect listed(pair + "äb, Inner arms") == []
   expect instructions.read(pair + `{part Inner arm}`) fails document.Refused { reasons: [_] }
 }
+
+test "an abbreviation is listed once, in any capitals, without its last full stop" {
+  word = each(words.abbreviations)
+  written = with_capitals(word, each(0..2.pow(word.size)))
+  expect listed("{each(" ", "2", ".")}{written}{each("", ".", "2", ".arm")}")
+    == ["1:2 unmarked direction \"{written}\""]
+}
+
+test "a spelling that touches a letter, or is fixed, isn't listed, and it can't be flipped" {
+  word = each("leftside", "rightside", "L/H", "R/H", "L.H", "R.H", "C.W")
+  expect listed("a{word} é{word} {word}s {word}é \{fixed {word}} \{fixed {word}.}") == []
+  expect instructions.read("\{{word}{each("", ".")}}") fails document.Refused { reasons: [_] }
+}
+
+test "an abbreviation is listed where it's wrapped, but not where it's spaced out" {
+  word = each(words.abbreviations)
+  at = 2 * each(1..=word.size / 2)
+  (start, end) = (word[..at], word[at..])
+  expect listed("Go {start}{each("\n", " \r\n  ")}{end}")
+    == ["1:4 unmarked direction \"{start} {end}\""]
+  expect listed("{word[..word.size - 1]}{each(" ", "\n\n")}{word[word.size - 1..]}") == []
+}
+
+test "an abbreviation hides nothing that's next to it" {
+  expect listed("\{pair H | x}\nL.H.left C.CW R/H/L.H") == [
+    `2:1 unmarked direction "L.H"`,
+    `2:3 unmarked handed part "H"`,
+    `2:5 unmarked direction "left"`,
+    `2:12 unmarked direction "CW"`,
+    `2:15 unmarked direction "R/H"`,
+    `2:17 unmarked handed part "H"`,
+    `2:19 unmarked direction "L.H"`,
+    `2:21 unmarked handed part "H"`,
+  ]
+}

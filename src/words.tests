@@ -17,6 +17,7 @@ pub const labels: List<(Text, Text)> = [
   ("lhs", "rhs"),
   ("laf", "raf"),
   ("lhf", "rhf"),
+  ("lsf", "rsf"),
 ]
 
 pub const opposites: List<(Text, Text)> = sides + turns + labels
@@ -29,7 +30,11 @@ pub const unhanded: List<Text> = [
 // These are listed, but have to be respelled before they can be marked.
 pub const other_spellings: List<Text> = [
   "anticlockwise", "acw", "lefthand", "righthand", "lefthanded", "righthanded", "lefty", "righty",
+  "leftside", "rightside",
 ]
+
+// So do these, which may also end in a full stop.
+pub const abbreviations: List<Text> = ["l/h", "r/h", "l.h", "r.h", "c.w", "c.c.w"]
 
 pub type Capitals = lower | first | upper
 
