@@ -1,8 +1,6 @@
 # Notes
 
 ## Open questions
-- **Which other words does the factory use for a hand?** LSF and RSF, L and R, L.H., "leftside" and
-  "LeftArm" aren't listed, and can't be marked as directions.
 - **Should other partly marked words be refused?** `up{right}` becomes "upleft". A turn's prefix isn't
   seen past punctuation, so `*counter*-{clockwise}` becomes "*counter*-counterclockwise".
 - **How should a writer clear a measured name that's the same for both hands?** A distance on the
@@ -46,6 +44,8 @@
 - A paired part's name isn't swapped inside a longer name in a mark, as in a distance on the
   `LA-100 cleat`. It's listed until that part has a pair of its own.
 - Inside a turn or a name, an invisible character such as a zero-width space counts as a hyphen.
+- An abbreviation such as L/H or C.W. is also listed if a line is wrapped after its slash or a full
+  stop. With only a space there, as in "L. H.", it isn't.
 - A whole distance inside `{fixed …}` is refused, since `fixed` was probably meant for its edge. So
   are fixed words that start with a length from the left or the right, as in `{fixed 3" from left}`.
 - What comes between a number and a distance is judged as it's printed, on both hands' sheets. So a

@@ -42,9 +42,9 @@ A mark stays on one line. Write `{{` and `}}` for braces. Each mark has one spel
 be restored, and any other is refused with the one to use.
 
 **Directions.** These flip: left and right, alone or with -hand, most, ward or wards after them,
-clockwise and counterclockwise, CW and CCW, LH and RH, LHS and RHS, LAF and RAF, and LHF and RHF.
-These may be marked, but never flip and aren't listed: front, back, rear, top, bottom, up, down,
-forward, backward, upward, downward, inward and outward.
+clockwise and counterclockwise, CW and CCW, LH and RH, LHS and RHS, LAF and RAF, LHF and RHF, and
+LSF and RSF. These may be marked, but never flip and aren't listed: front, back, rear, top, bottom,
+up, down, forward, backward, upward, downward, inward and outward.
 
 Mark the whole of a turn. One that flips is refused if it comes straight after a letter from A to Z,
 as in `a{cw}`, or after counter, anti or contra with only spaces, hyphens or line breaks between, as
@@ -75,11 +75,16 @@ number inside the mark, or part them with a word or a comma and a space. So `hol
 `12.{5 mm …}` are refused, while `hole 2, {3 in …}` and `2. {3 in …}` are accepted. A marked digit
 doesn't count, so it's up to you to put a comma in `{part LA-100}, {3 in …}`.
 
-**What's listed.** Any word above that flips, the other spellings anticlockwise, ACW, lefthand,
-righthand, lefthanded, righthanded, lefty and righty, and the name of a paired part, if they're
-outside a mark. They're also listed in the name of a measured part that has no pair, such as the
-`LA-100 cleat`. Mark a word as `fixed` to take it off the list, or give the measured part a pair.
-Numbers outside marks aren't listed or changed.
+**What's listed.** Any word above that flips, the other spellings below, and the name of a paired
+part, if they're outside a mark. They're also listed in the name of a measured part that has no pair,
+such as the `LA-100 cleat`. Mark a word as `fixed` to take it off the list, or give the measured part
+a pair. Numbers outside marks aren't listed or changed.
+
+The other spellings can't be marked to flip. They're anticlockwise, ACW, lefthand, righthand,
+lefthanded, righthanded, lefty, righty, leftside, rightside, L/H, R/H, L.H., R.H., C.W. and C.C.W.
+A direction is listed in any capitals, but only with no letter straight before or after it. The last
+full stop is optional and isn't quoted, so "C.C.W." is listed once, as "C.C.W". A lone L or R, as in
+"L-bracket", isn't listed, and nor are L/R and "LeftArm".
 
 A part's name is listed whatever the capitals of its letters A to Z, and is quoted as it's written.
 But a name with fewer than two letters, such as `A` or `A1`, needs its declared capitals, so that
@@ -121,6 +126,6 @@ reader takes each mark for the right kind, and accepts every well-written one, i
 back as the mirrored marks, and mirroring that output gives back the input byte for byte.
 
 **Only tested:** refusing a partly marked turn, a distance inside `{fixed …}` or a number that runs
-into a distance, finding a turn that has spaces, hyphens or line breaks in it, finding paired parts,
-that nothing else is listed, counting lines and columns, the messages, and reading and writing the
-files. That includes that `-o` writes all or nothing, and never replaces the input.
+into a distance, finding a direction that has spaces, hyphens or line breaks in it, finding paired
+parts, that nothing else is listed, counting lines and columns, the messages, and reading and writing
+the files. That includes that `-o` writes all or nothing, and never replaces the input.

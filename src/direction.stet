@@ -22,6 +22,7 @@ pub table Opposites | left: Str          | right: Str   | names_side: Bool {
   hand_side         | "lhs"              | "rhs"        | false
   arm_facing        | "laf"              | "raf"        | false
   hand_facing       | "lhf"              | "rhf"        | false
+  side_facing       | "lsf"              | "rsf"        | false
 }
 
 // Directions that are the same in the mirror image.

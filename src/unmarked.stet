@@ -8,7 +8,12 @@ import ./parts { Parts }
 // These can't be marked as they are, but they're directions all the same.
 const other_spellings: List<Text> = [
   "anticlockwise", "acw", "lefthand", "righthand", "lefthanded", "righthanded", "lefty", "righty",
+  "leftside", "rightside",
 ]
+
+// So are these. A last full stop may be the sentence's, so it's left out.
+const abbreviations: List<List<Char>> =
+  ["l/h", "r/h", "l.h", "r.h", "c.w", "c.c.w"].map(word => word.char_list())
 
 const markable: List<Text> = Opposites.all.flat_map(row => ["{row.left}", "{row.right}"])
 const spellings: List<List<Char>> = (markable + other_spellings).map(word => word.char_list())
@@ -60,6 +65,7 @@ pub fn find(original: Instructions) -> List<Finding> {
 
   text = original.pieces.flat_map(piece => searched_text(piece, original.known))
   var found = direction_words(text)
+  found.append(abbreviated_directions(text))
   found.append(handed_parts(text, original.known))
   found.sort_by(finding => finding.start)
   found
@@ -174,6 +180,67 @@ fn is_spelled(word: [Char], spelling: [Char]) -> Bool {
   true
 }
 
+fn abbreviated_directions(text: [Char]) -> List<Finding> {
+  claim lists_abbreviations(result, text, text.size)
+
+  var found = List<Finding>()
+  for start in 0..text.size {
+    invariant lists_abbreviations(found, text, start)
+    invariant every finding in found { finding.kind == :direction and finding.start < start }
+
+    end = abbreviation_end(text, start) else continue
+
+    // The "C.W" in "C.C.W" isn't listed again.
+    if found.last() is some(last) and end <= last.start + last.words.size { continue }
+    found.push(Finding { start, kind: :direction, words: text[start..end] })
+  }
+
+  found
+}
+
+fn abbreviation_end(text: [Char], start: Size) -> Size? {
+  require start < text.size
+  claim if result is some(end) { start <= end <= text.size }
+  claim every end in start + 1..=text.size {
+    if is_abbreviation(text, start, end) { result is some(longest) and end <= longest }
+  }
+
+  if text.get(start + 1) is not some('.' | '/') { return none }
+  if start > 0 and unicode.is_letter(text[start - 1]) { return none }
+
+  prove knows_abbreviations
+  abbreviations.filter_map(spelling => wrapped_end(text, start, spelling)).max()
+}
+
+// Where the spelling ends, if it's at `start` and no letter follows it. A line may have been
+// wrapped after a slash or a full stop.
+fn wrapped_end(text: [Char], start: Size, spelling: [Char]) -> Size? {
+  require start <= text.size
+  claim if result is some(end) { start <= end <= text.size }
+  claim if stands_alone(text, start, start + spelling.size)
+      and text[start..start + spelling.size].map(c => c.lower_ascii()) == spelling
+      and spelling.all(c => c > ' ') {
+    result == start + spelling.size
+  }
+
+  var at = start
+  for c in spelling {
+    if at > start and text[at - 1] is '.' | '/' { at += line_break_size(text[at..]) }
+    if at == text.size or text[at].lower_ascii() != c { return none }
+    at += 1
+  }
+
+  if at < text.size and unicode.is_letter(text[at]) { none } else { at }
+}
+
+// It takes in the spaces on both sides of the break, and is 0 unless the text begins with just one.
+fn line_break_size(text: [Char]) -> Size {
+  claim result <= text.size
+
+  size = text.find_where(c => c is not ' ' | '\t' | '\r' | '\n') else text.size
+  if text[..size].count(c => c == '\n') == 1 { size } else { 0 }
+}
+
 fn handed_parts(text: [Char], known: Parts) -> List<Finding> {
   names = Names(known.handed_names())
   var found = List<Finding>()
@@ -251,6 +318,13 @@ const promised_abbreviations: List<List<Char>> =
   "l/h r/h l.h r.h c.w c.c.w".words().map(word => word.char_list())
 
 const knows_promised: Bool = promised.all(word => spellings.has(word))
+
+const knows_abbreviations: Bool = promised_abbreviations.all(
+  word => abbreviations.has(word)
+    and word.size > 1
+    and word[1] is '.' | '/'
+    and word.all(c => c > ' ')
+)
 
 spec fn lists_every_direction(found: [Finding], original: Instructions) -> Bool {
   text = original.pieces.flat_map(piece => searched_text(piece, original.known))
