@@ -162,6 +162,19 @@ test "the factory's own words for a hand are listed" with scenarios {
   })
 }
 
+test "a byte-order mark isn't a column" with scenarios {
+  stdout = """
+    -:1:1: warning: unmarked direction "left"
+    -:1:11: warning: unmarked direction "right"
+    -:2:1: warning: unmarked direction "left"
+
+    """
+  with_tool(() => {
+    expect run_command("check -", input: "\u{feff}left arm, right arm\nleft leg\n")
+      == CommandResult { exit_code: 1, stdout }
+  })
+}
+
 test "the input is never overwritten" with scenarios {
   with_tool(() => {
     expect run_command("mirror left -o ./left").exit_code == 2
