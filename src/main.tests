@@ -175,6 +175,26 @@ test "a byte-order mark isn't a column" with scenarios {
   })
 }
 
+test "a byte-order mark changes no message, and is kept in the output" with scenarios {
+  input = each("", "é ", `{up} `, "\n", "\n\u{feff}") + each(
+    "left",
+    `LA {pair LA | RA}`,
+    `{lfet}`,
+    `a{cw}`,
+    `{sofa left}`,
+    `{pair a | a}`,
+    `{part a}`,
+    `2 {1 in from the fixed left end of the a} {width a = 3 in}`,
+  )
+  with_tool(() => {
+    plain = run_command("mirror -", input: input)
+    expect not plain.stderr.is_empty()
+
+    stdout: Text = if plain.exit_code == 0 { "\u{feff}{plain.stdout}" } else { "" }
+    expect run_command("mirror -", input: "\u{feff}{input}") == CommandResult { ..plain, stdout }
+  })
+}
+
 test "the input is never overwritten" with scenarios {
   with_tool(() => {
     expect run_command("mirror left -o ./left").exit_code == 2
