@@ -54,6 +54,7 @@
 - Mistakes are reported a kind at a time: malformed marks (the first on each line), partly marked
   turns, a missing facing, contradictory declarations, marks that can't be mirrored, and then
   numbers that run into distances.
-- Input is UTF-8. Line endings and a byte-order mark are kept.
+- Input is UTF-8. Line endings and a byte-order mark are kept. A byte-order mark at the start isn't
+  counted as a column.
 - `--out` can't be the input's file, under any name, even if that's read by `- < FILE`. Where a pipe's
   text came from can't be known.

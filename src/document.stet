@@ -1,7 +1,10 @@
 // Splits marked text into prose and marks, and puts it back together byte for byte.
 import ./mark { Mark }
 
-// Both count from 1, and a column counts characters.
+pub const byte_order_mark = "\u{feff}"
+
+// Both count from 1. A column counts characters, but not a byte-order mark that starts the text,
+// since an editor doesn't show that.
 pub data Place { line: Int, column: Int }
 
 pub fn Place.after(self, characters: Int) -> Place {
@@ -76,7 +79,9 @@ fn read_line(line: Str, line_number: Int, edit pieces: List<Piece>) {
   while not rest.is_empty() {
     (content, size) = read_first(rest) catch e { fail Remark { place, message: e.message } }
     pieces.push(Piece { place, content })
-    place = place.after(rest[..size].char_count())
+    starts_text = line_number == 1 and rest.size == line.size
+    shown = if starts_text { rest[..size].trim_prefix(byte_order_mark) } else { rest[..size] }
+    place = place.after(shown.char_count())
     rest = rest[size..]
   }
 }

@@ -1,13 +1,11 @@
 // The sheet that a worker reads: prose with no marks, and every side as the worker sees it.
 import ./declared
 import ./direction { Direction, Side, View, Word }
-import ./document { Piece }
+import ./document { Piece, byte_order_mark }
 import ./fraction { add_up_to }
 import ./instructions { Instructions }
 import ./length { Length }
 import ./mark { Mark }
-
-const byte_order_mark = "\u{feff}"
 
 pub fn text(marked: Instructions) -> Text {
   claim result.bytes == sheet_of(marked.pieces.chunks_by(piece => piece.place.line))

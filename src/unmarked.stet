@@ -39,7 +39,8 @@ pub fn remarks(original: Instructions) -> List<Remark> {
 
   findings = find(original)
   source = original.source.char_list()
-  var described = List<Remark>(), place = Place { line: 1, column: 1 }, at = 0
+  var described = List<Remark>(), place = Place { line: 1, column: 1 }
+  var at = if original.source.starts_with(document.byte_order_mark) { 1 } else { 0 }
   for finding in findings {
     while at < finding.start {
       place = if source[at] == '\n' {
