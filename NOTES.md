@@ -1,24 +1,7 @@
 # Notes
 
 ## Open questions
-- **Should other partly marked words be refused?** `up{right}` becomes "upleft". A turn's prefix isn't
-  seen past punctuation, so `*counter*-{clockwise}` becomes "*counter*-counterclockwise".
-- **How should a writer clear a measured name that's the same for both hands?** A distance on the
-  `right-angle bracket` is always listed, so `check` fails until the part is renamed.
-- **Should `{fixed sofa left corner}` be refused?** It's plain fixed words, and printed as "sofa left
-  corner". Only `{fixed sofa left} corner` is printed as the worker's hand.
-- **Which way round is an upturned frame?** Tipped onto its back and over, it keeps its left at the
-  worker's left. Rolled end over end, it doesn't. So writers say which rail the worker then faces:
-  `{facing upturned}` is the front, and `{facing upturned back}` the back.
-- **Which side is the sofa's left?** It's taken to be the left of someone who faces its front, as in
-  "left-arm facing", and not of someone who sits on it.
-- **Should the way the worker faces change what flips?** A mirror swaps left and right from the
-  front, the back and below alike, so it doesn't. It decides which of the worker's hands a side of
-  the sofa is printed as.
-- **Does a distance that keeps its number need a width?** It's refused without one too, since
-  otherwise a misspelled handed part would go through without being swapped.
-- **Should a partly marked turn be refused, or only listed?** It's refused, since `mirror` carries on
-  past what it lists, and `counter-{clockwise}` can only give the other hand a wrong sheet.
+None.
 
 ## Rules that must always hold
 1. If one hand is accepted, so is the other, and mirroring twice gives me back my marked text, byte
@@ -46,6 +29,14 @@
 - Inside a turn or a name, an invisible character such as a zero-width space counts as a hyphen.
 - An abbreviation such as L/H or C.W. is also listed if a line is wrapped after its slash or a full
   stop. With only a space there, as in "L. H.", it isn't.
+- A turn is the only word that's refused for being partly marked, so `up{right}` becomes "upleft".
+  Its prefix isn't seen past punctuation, as in `*counter*-{clockwise}`.
+- A measured name that has a direction in it and no pair, such as the `right-angle bracket`, is
+  listed until the part is renamed.
+- `{fixed sofa left corner}` is plain fixed words, and is printed as "sofa left corner". Only
+  `{fixed sofa left} corner` is printed as the worker's hand.
+- A facing never changes what flips, but only which hand a side of the sofa is printed as.
+- A distance needs a width even if it keeps its number, so that a misspelled part can't go unswapped.
 - A whole distance inside `{fixed …}` is refused, since `fixed` was probably meant for its edge. So
   are fixed words that start with a length from the left or the right, as in `{fixed 3" from left}`.
 - What comes between a number and a distance is judged as it's printed, on both hands' sheets. So a
