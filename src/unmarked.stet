@@ -167,7 +167,7 @@ fn is_direction(word: [Char]) -> Bool {
   claim if is_promised(word) { result }
 
   prove knows_promised
-  spellings.any(spelling => is_spelled(word, spelling))
+  not word.is_empty() and spellings.any(spelling => is_spelled(word, spelling))
 }
 
 fn is_spelled(word: [Char], spelling: [Char]) -> Bool {
@@ -318,7 +318,7 @@ const promised: List<List<Char>> = """
 const promised_abbreviations: List<List<Char>> =
   "l/h r/h l.h r.h c.w c.c.w".words().map(word => word.char_list())
 
-const knows_promised: Bool = promised.all(word => spellings.has(word))
+const knows_promised: Bool = promised.all(word => not word.is_empty() and spellings.has(word))
 
 const knows_abbreviations: Bool = promised_abbreviations.all(
   word => abbreviations.has(word)
