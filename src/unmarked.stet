@@ -186,7 +186,9 @@ fn abbreviated_directions(text: [Char]) -> List<Finding> {
 
   var found = List<Finding>()
   for start in 0..text.size {
+    // Every abbreviation that the search has passed is listed.
     invariant lists_abbreviations(found, text, start)
+
     invariant every finding in found { finding.kind == :direction and finding.start < start }
 
     end = abbreviation_end(text, start) else continue
