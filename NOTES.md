@@ -7,14 +7,21 @@ None.
 1. If one hand is accepted, so is the other, and mirroring twice gives me back my marked text, byte
    for byte.
 2. What I marked as fixed never flips, and what I didn't mark is never changed.
-3. Every marked side, turn and handed part becomes its opposite, whichever way the worker faces.
-4. A hole lands exactly at the mirror image of where it was, with no rounding, and never off the
-   side of its part. If its edge is fixed, it's still measured from that edge.
+3. Outside a passage, every marked side, turn and handed part becomes its opposite, whichever way
+   the worker faces. A passage is copied unchanged.
+4. A hole outside a passage lands exactly at the mirror image of where it was, with no rounding. If
+   its edge is fixed, it's still measured from that edge. No hole is off the side of its part.
 5. A distance on a part with no known width is refused, and refused instructions write nothing.
-6. I'm told of every direction word that nobody marked, however the lines are wrapped.
+6. I'm told of every direction word that nobody marked, however the lines are wrapped on either
+   sheet, unless it's all inside a passage.
 7. `--out` never replaces the file that's being read.
-8. A number that I left outside a mark never runs into a recalculated distance, on either hand's
-   sheet.
+8. A number that I left outside a mark, or a step's number, never runs into a recalculated distance,
+   on either hand's sheet.
+9. A sheet has every shared step and every passage for its own hand, in order, and nothing that's
+   meant for the other hand.
+10. Each sheet's steps run 1, 2, 3 with no gap, and a reference always gives its step's number on
+    that sheet.
+11. A mistake on either sheet refuses the file in all three commands, whichever sheet I ask for.
 
 ## Other rules
 - Pairs and widths hold for the whole file, wherever they're declared. One may be repeated, but not
@@ -42,9 +49,19 @@ None.
 - What comes between a number and a distance is judged as it's printed, on both hands' sheets. So a
   declaration or an invisible character doesn't part them, and `{fixed -}` is a hyphen.
 - A metric length with no exact decimal is written as a fraction, as in `3 1/3 mm`.
-- Mistakes are reported a kind at a time: malformed marks (the first on each line), partly marked
-  turns, a missing facing, contradictory declarations, marks that can't be mirrored, and then
-  numbers that run into distances.
+- A line that only declares things isn't printed, so a turn or a name is joined across it. A
+  declaration that shares its line with printed text parts them, as any other mark does.
+- A direction or a name that's wrapped into or out of a passage is listed whole, where it starts.
+- What starts at one place on both sheets is listed once, as it reads where it reaches further.
+- A distance from a fixed edge is refused after a number even in a passage, where it isn't
+  recalculated. So is a partly marked turn, though it doesn't flip there.
+- A passage that ends with another facing is refused at its `{end only}`, and one that's never closed
+  at its opening mark. A mistake that's on both sheets is reported once.
+- The warnings of `print --hand` give places in the file that was read, as `mirror`'s do.
+- Mistakes are reported a kind at a time: malformed marks (the first on each line), misplaced
+  passages and declarations in them, partly marked turns, a missing facing, a passage's facing,
+  contradictory hands, contradictory pairs and widths, marks that can't be mirrored, steps' names,
+  and then numbers that run into distances. `--hand` with no declared hand comes last.
 - Input is UTF-8. Line endings and a byte-order mark are kept. A byte-order mark at the start isn't
   counted as a column.
 - `--out` can't be the input's file, under any name, even if that's read by `- < FILE`. Where a pipe's
