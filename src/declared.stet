@@ -1,7 +1,37 @@
-// Gathers the pairs and widths that the writer declared.
+// Gathers the hand, pairs and widths that the writer declared.
+import ./direction { Side }
 import ./document { Piece, Refused, Remark }
 import ./length { Length }
 import ./parts { Parts }
+
+// The hand that the text is written for. Fails with every declaration that contradicts the first.
+pub fn hand(pieces: [Piece]) -> Side? {
+  claim if succeeds { is_the_hand(result, pieces) }
+  claim fails == (declares_hand(pieces, :left) and declares_hand(pieces, :right))
+
+  var first: Side? = none, reasons = List<Remark>()
+  for piece in pieces {
+    :mark(:hand(side)) = piece.content else continue
+    if first is none { first = side }
+    if first != side {
+      message = "this file is already written for the {side.opposite().name} hand; "
+        + "declare the same hand throughout"
+      reasons.push(Remark { place: piece.place, message })
+    }
+  }
+
+  if not reasons.is_empty() { fail Refused { reasons } }
+  first
+}
+
+pub spec fn is_the_hand(found: Side?, pieces: [Piece]) -> Bool {
+  (found == :left) == declares_hand(pieces, :left)
+    and (found == :right) == declares_hand(pieces, :right)
+}
+
+spec fn declares_hand(pieces: [Piece], side: Side) -> Bool {
+  any piece in pieces { piece.content == :mark(:hand(side)) }
+}
 
 // Fails with every declaration that contradicts an earlier one.
 pub fn parts(pieces: [Piece]) -> Parts {
@@ -32,7 +62,7 @@ fn declare(edit known: Parts, piece: Piece) {
   }
 }
 
-// `known` holds every declaration among the pieces, and nothing else.
+// `known` holds every pair and width among the pieces, and nothing else.
 pub spec fn describes(known: Parts, pieces: [Piece]) -> Bool {
   has_the_pairs = every one: Text {
     every other: Text { known.has_pair(one, other) == is_pair(pieces, one, other) }

@@ -31,3 +31,13 @@ test "each contradiction is reported on the line that makes it" {
     `5: "b" is already known to be 1 in wide`,
   ]
 }
+
+test "the hand may be declared anywhere and repeated, but not contradicted" {
+  side = each(Side.all)
+  (same, other) = ("\{hand {side.name}}", "\{hand {side.opposite().name}}")
+  expect hand(document.read("Go.")) is none
+  expect hand(document.read("Go. {same}\n{same}")) == side
+  expect hand(document.read("{same}\n{other}\n{same}")) fails Refused { reasons: [reason] }
+    and reason.place.line == 2
+    and reason.message.contains("already written for the {side.name} hand")
+}

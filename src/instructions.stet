@@ -1,6 +1,6 @@
 // A whole set of instructions, which has been checked and can be mirrored.
 import ./declared
-import ./direction { Direction }
+import ./direction { Direction, Side }
 import ./document { Piece, Refused, Remark }
 import ./mark { Distance }
 import ./mirror
@@ -11,10 +11,12 @@ import ./turns
 pub type Instructions {
   pub readonly source: Text,
   pub readonly pieces: List<Piece>,
+  pub readonly hand: Side?,
   pub readonly known: Parts,
   pub readonly image: List<Piece>,
 }
   claim document.source_of(@pieces) == @source.bytes
+  claim declared.is_the_hand(@hand, @pieces)
   claim declared.describes(@known, @pieces)
   claim says_facing_first(@pieces)
   claim @image.size == @pieces.size
@@ -45,10 +47,11 @@ pub fn read(text: Str) -> Instructions {
   pieces = document.read(text)
   turns.check(pieces)
   check_facing(pieces)
+  hand = declared.hand(pieces)
   known = declared.parts(pieces)
   image = mirror_pieces(pieces, known)
   numbers.check(pieces, image)
-  Instructions { source: text, pieces, known, image }
+  Instructions { source: text, pieces, hand, known, image }
 }
 
 pub fn Instructions.mirrored_text(self) -> Text {

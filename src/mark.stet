@@ -1,6 +1,6 @@
 // What a writer can put between braces.
 import unicode
-import ./direction { Direction, View }
+import ./direction { Direction, Side, View }
 import ./length { Length }
 
 pub type Mark =
@@ -11,6 +11,7 @@ pub type Mark =
   | facing(View)          // {facing back}
   | pair(Text, Text)      // {pair LA-100 | RA-100}
   | width(Text, Length)   // {width front rail = 72 in}
+  | hand(Side)            // {hand left}
 
 pub type EdgeNoun = edge | end | side
 
@@ -27,6 +28,7 @@ pub table Malformed | message: Str {
   facing            | "the worker can be facing front, back, upturned or upturned back"
   pair              | `write a pair as {pair ONE PART | THE OTHER}`
   width             | `write a width as {width PART = 72 1/2 in}`
+  hand              | `write the file's hand as {hand left} or {hand right}`
   name              | "a part's name can't be empty, or have | or = in it"
 }
 
@@ -55,6 +57,7 @@ pub fn parse(inside: Str) -> Mark {
       (name, some(width)) = statement.cut('=') else fail Malformed.width
       :width(parse_name(name), parse_length(width))
     }
+    ("hand", side) => :hand(Side.from_name(side else "") else fail Malformed.hand)
     else => :direction(direction.parse(body) else fail Malformed.unknown)
   }
 }
@@ -69,6 +72,7 @@ pub fn Mark.text(self) -> Text {
     :facing(view) => "facing {view.label}"
     :pair(one, other) => "pair {one} | {other}"
     :width(name, width) => "width {name} = {width.text()}"
+    :hand(side) => "hand {side.name}"
   }
 
   "\{{body}}"
@@ -78,9 +82,11 @@ pub fn Mark.names_sofa_side(self) -> Bool {
   match self {
     :direction(marked) => marked.heading is :sofa(_)
     :distance(distance) => distance.edge.heading is :sofa(_)
-    :fixed(_) | :part(_) | :facing(_) | :pair(_, _) | :width(_, _) => false
+    :fixed(_) | :part(_) | :facing(_) | :pair(_, _) | :width(_, _) | :hand(_) => false
   }
 }
+
+pub fn Mark.is_declaration(self) -> Bool { self is :pair(_, _) | :width(_, _) | :hand(_) }
 
 pub fn Distance.phrase(self, edge: Str) -> Text {
   "{@length.text()} from the {edge} {@noun.name} of the {@part}"

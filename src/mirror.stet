@@ -30,6 +30,7 @@ pub fn of_mark(original: Mark, known: Parts) -> Mark {
     :distance(before) => :distance(of_distance(before, known))
     :part(name) if known.is_handed(name) => :part(known.opposite(name))
     :part(name) => fail Problem.unpaired(name)
+    :hand(side) => :hand(side.opposite())
     :fixed(_) | :facing(_) | :pair(_, _) | :width(_, _) => original
   }
 }
@@ -79,6 +80,7 @@ pub spec fn is_image(original: Mark, image: Mark, known: Parts) -> Bool {
       and after.part == known.opposite(before.part)
       and known.width(before.part) is some(width)
       and is_mirrored_distance(before, after, width)
+    :hand(side) => image is :hand(other) and other != side
     else => image == original
   }
 }

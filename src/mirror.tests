@@ -16,6 +16,7 @@ test "these marks are each other's mirror images" {
     ("sofa Leftmost", "sofa Rightmost"),
     ("CLOCKWISE", "COUNTERCLOCKWISE"),
     ("part LA-100", "part RA-100"),
+    ("hand left", "hand right"),
     ("12 3/8 in from the left end of the rail", "12 3/8 in from the right end of the rail"),
     ("2 in from the sofa left edge of the LA-100", "2 in from the sofa right edge of the RA-100"),
     ("2 in from the fixed left edge of the LA-100", "7 in from the fixed left edge of the RA-100"),

@@ -21,6 +21,7 @@ table Between | text: Str {
   facing      | `{facing back}`
   pair        | `{pair a1 | b1}`
   width_line  | "\{width post = 2 in}\n"
+  hand        | `{hand left}`
   fixed_digit | `{fixed 2}`
   fixed_dash  | `{fixed -}`
   fixed_point | `{fixed .}`

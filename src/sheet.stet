@@ -40,7 +40,7 @@ fn line_text(pieces: [Piece], edit view: View?) -> Text {
   }
 
   // A line that only declares things leaves no blank line behind.
-  has_declaration = pieces.any(piece => piece.content is :mark(:pair(_, _) | :width(_, _)))
+  has_declaration = pieces.any(piece => piece.content is :mark(found) and found.is_declaration())
   if not has_declaration or not line.is_blank() { return line }
   if line.starts_with(byte_order_mark) { byte_order_mark } else { "" }
 }
@@ -53,7 +53,7 @@ fn as_prose(marked: Mark, view: View?) -> Text {
     :fixed(words) | :part(words) => words
     :distance(distance) => distance.phrase(as_seen(distance.edge, view))
     :facing(next) => "Face {next.description}."
-    :pair(_, _) | :width(_, _) => ""
+    :pair(_, _) | :width(_, _) | :hand(_) => ""
   }
 }
 
@@ -77,7 +77,10 @@ spec fn sheet_of(lines: [[Piece]]) -> [u8] {
 
 spec fn line_of(pieces: [Piece], at_first: View?) -> [u8] {
   words = words_of(pieces, at_first)
-  declares = any piece in pieces { piece.content is :mark(:pair(_, _) | :width(_, _)) }
+  declares = any piece in pieces {
+    piece.content is :mark(:pair(_, _) | :width(_, _) | :hand(_))
+  }
+
   is_blank = every code in utf8_chars(words) { is_blank_char(code) }
   if not declares or not is_blank { return words }
   if words.starts_with("\u{feff}") { "\u{feff}".bytes } else { [] }
@@ -119,7 +122,7 @@ spec fn wording(marked: Mark, view: View?) -> [u8] {
     :facing(:back) => "Face the back of the frame.".bytes
     :facing(:upturned) => "Face the front of the upturned frame.".bytes
     :facing(:upturned_back) => "Face the back of the upturned frame.".bytes
-    :pair(_, _) | :width(_, _) => []
+    :pair(_, _) | :width(_, _) | :hand(_) => []
   }
 }
 

@@ -33,6 +33,10 @@ test "declarations leave no blank lines, and other blank lines stay" {
     == "\u{feff}\r\na \{x}\n"
 }
 
+test "the hand is left off the sheet like any other declaration" {
+  expect printed("\{hand left}\nGo\{hand left}.\n \{hand left} \{pair a | b}\n") == "Go.\n"
+}
+
 test "a line of declarations leaves nothing behind, even if it ends in a no-break space" {
   expect printed("\{pair a | b} \u{a0}\nGo.") == "Go."
 }
