@@ -54,12 +54,15 @@ pub fn read(text: Str) -> Instructions {
   Instructions { source: text, pieces, hand, known, image }
 }
 
-pub fn Instructions.mirrored_text(self) -> Text {
-  claim result.bytes == document.source_of(@image)
+pub fn Instructions.mirrored_text(self) -> Text { @mirrored().source }
+
+// The other hand's instructions, as they're read from the mirrored text.
+pub fn Instructions.mirrored(self) -> Instructions {
+  claim result.source.bytes == document.source_of(@image)
 
   // These hold only because they're checked below.
-  claim have_same_contents(read(result).pieces, @image)
-  claim document.source_of(read(result).image) == @source.bytes
+  claim have_same_contents(result.pieces, @image)
+  claim document.source_of(result.image) == @source.bytes
 
   text = document.write(@image)
 
@@ -73,7 +76,7 @@ pub fn Instructions.mirrored_text(self) -> Text {
     panic("mirroring twice doesn't restore the instructions")
   }
 
-  text
+  reread
 }
 
 // Places are left out, since a mark moves when the one before it changes its length.

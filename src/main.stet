@@ -2,6 +2,7 @@
 import cli
 import io
 import system
+import ./direction { Side }
 import ./document { Refused, Remark }
 import ./instructions { Instructions }
 import ./sheet
@@ -12,16 +13,23 @@ const program = "opposite-hand"
 // Rewrites marked assembly instructions for the mirror-image product.
 type Command =
   | mirror(file: cli.FileOrDash, Output)  // write the marked text for the opposite hand
-  | print(file: cli.FileOrDash, Output)   // write the sheet that a worker reads, with no marks
-  | check(file: cli.FileOrDash)           // list what nobody marked, and exit with 1 if there's any
+  // write the sheet that a worker reads, with no marks
+  | print(file: cli.FileOrDash, Output, Sheet)
+  | check(file: cli.FileOrDash)  // list what nobody marked, and exit with 1 if there's any
 
 data Output {
   out: cli.File?,  // write to this file, and not to standard output
 }
 
+data Sheet {
+  hand: Side?,  // write this hand's sheet, whichever hand the file is written for
+}
+
 Command is cli.Cli
 Output is cli.Cli { out as "-o --out FILE" }
+Sheet is cli.Cli { hand as "--hand" }
 
+type NoHand {}
 type NotUtf8 {}
 type WouldOverwriteInput {}
 
@@ -33,6 +41,13 @@ fn main() -> u8 {
         for reason in refused.reasons { io.print_error(located(command.input(), "error", reason)) }
         1
       }
+      NoHand(_) => {
+        io.print_error(
+          "{command.input().text()}: error: --hand needs to know which hand this file is "
+            + `written for; declare {hand left} or {hand right}`
+        )
+        1
+      }
       WouldOverwriteInput(_) => cli.report(cli.invalid(program, "--out is the input"))
       NotUtf8(_) => io.report(2, "opposite-hand: the input isn't UTF-8 text")
       io.Error(e) => io.report(2, "opposite-hand: {e}")
@@ -42,13 +57,13 @@ fn main() -> u8 {
 
 fn Command.input(self) -> cli.FileOrDash {
   match self {
-    :mirror(file, _) | :print(file, _) | :check(file) => file
+    :mirror(file, _) | :print(file, _, _) | :check(file) => file
   }
 }
 
 fn Command.out(self) -> Path? {
   match self {
-    :mirror(_, output) | :print(_, output) => output.out?.path()
+    :mirror(_, output) | :print(_, output, _) => output.out?.path()
     :check(_) => none
   }
 }
@@ -64,7 +79,11 @@ fn run(command: Command) -> u8 {
     any instructions.read returned marked {
       (any read_input returned input { input == marked.source }) and match command {
         :mirror(_, _) => text == marked.mirrored_text()
-        :print(_, _) => text == sheet.text(marked)
+        :print(_, _, asked) => if asked.hand is none or asked.hand == marked.hand {
+          text == sheet.text(marked)
+        } else {
+          marked.hand is not none and text == sheet.text(marked.mirrored())
+        }
         :check(_) => true
       }
     }
@@ -81,10 +100,16 @@ fn run(command: Command) -> u8 {
   original = instructions.read(read_input(command.input()))
   match command {
     :mirror(file, _) => {
-      for warning in warnings(original, file) { io.print_error(warning) }
+      warn(original, file)
       write_output(original.mirrored_text(), out)
     }
-    :print(_, _) => write_output(sheet.text(original), out)
+    :print(_, _, asked) if asked.hand is none or asked.hand == original.hand =>
+      write_output(sheet.text(original), out)
+    :print(file, _, _) => {
+      if original.hand is none { fail NoHand {} }
+      warn(original, file)
+      write_output(sheet.text(original.mirrored()), out)
+    }
     :check(file) => {
       lines = warnings(original, file).map(warning => "{warning}\n")
       write_output(lines.join(""), out)
@@ -108,6 +133,10 @@ fn is_input(path: Path, input: cli.FileOrDash) -> Bool {
 }
 
 fn write_output(text: Str, out: Path?) { io.save_or_print(out, add => add(text)) }
+
+fn warn(original: Instructions, file: cli.FileOrDash) {
+  for warning in warnings(original, file) { io.print_error(warning) }
+}
 
 fn warnings(original: Instructions, file: cli.FileOrDash) -> List<Text> {
   unmarked.remarks(original).map(remark => located(file, "warning", remark))

@@ -31,6 +31,39 @@ test "the example is printed for the worker" with scenarios {
   })
 }
 
+test "either hand's sheet is printed from one file, with warnings if it's mirrored" with scenarios {
+  (own, other) = each(("left", "right"), ("right", "left"))
+  input = "\{hand {own}}\nGo \{{own}}, then left.\n"
+  with_tool(() => {
+    for command in ["print -", "print - --hand {own}"] {
+      expect run_command(command, input: input)
+        == CommandResult { stdout: "Go {own}, then left.\n" }
+    }
+
+    stderr = run_command("mirror -", input: input).stderr
+    expect stderr.contains(`unmarked direction "left"`)
+    expect run_command("print - --hand {other} -o old", input: input) == CommandResult { stderr }
+    expect read_file("old") == "Go {other}, then left.\n"
+  })
+}
+
+test "--hand needs a declared hand, and is only left or right, for print" with scenarios {
+  with_tool(() => {
+    expect run_command("print - -o old --hand {each("left", "right")}", input: "Go left.")
+      == CommandResult {
+        exit_code: 1,
+        stderr: "-: error: --hand needs to know which hand this file is written for; "
+          + "declare \{hand left} or \{hand right}\n",
+      }
+
+    for command in ["print - --hand both", "print - --hand Left", "mirror - --hand left"] {
+      expect run_command("{command} -o old", input: `{hand left}`).exit_code == 2
+    }
+
+    expect read_file("old") == "old"
+  })
+}
+
 test "a distance with no known width is refused, and nothing is written" with scenarios {
   with_tool(() => {
     input = "Go \{left}.\nDrill \{1/2 in from the fixed left end of the slat}.\n"
