@@ -1,4 +1,5 @@
 // Splits marked text into prose and marks, and puts it back together byte for byte.
+import ./direction { Side }
 import ./mark { Mark }
 
 pub const byte_order_mark = "\u{feff}"
@@ -11,12 +12,18 @@ pub fn Place.after(self, characters: Int) -> Place {
   Place { ..self, column: @column + characters }
 }
 
+pub fn Place.is_before(self, other: Place) -> Bool { (@line, @column) < (other.line, other.column) }
+
 pub type Content =
   | prose(Text)  // It never goes past the end of its line.
   | brace(Char)  // It's written doubled.
   | mark(Mark)
 
-pub data Piece { place: Place, content: Content }
+// `only` is the hand of the passage that the piece is in, which takes in its {end only}.
+pub data Piece { place: Place, content: Content, only: Side? }
+
+// Whether it's meant for this hand's sheet. With no hand, that's just what both sheets share.
+pub fn Piece.is_for(self, hand: Side?) -> Bool { @only is none or @only == hand }
 
 // Something to tell the writer about their text.
 pub data Remark { place: Place, message: Text }
@@ -38,9 +45,21 @@ spec fn spelling(content: Content) -> [u8] {
   }
 }
 
+pub spec fn know_their_passages(pieces: [Piece]) -> Bool {
+  every at, piece in pieces { piece.only == open_passage(pieces[..at]) }
+}
+
+// The hand of the latest {only …}, unless an {end only} has followed it.
+pub spec fn open_passage(pieces: [Piece]) -> Side? {
+  last = pieces.last() else return none
+  if last.content is :mark(:only(side)) { return side }
+  if last.content is :mark(:end_only) { none } else { open_passage(pieces[..pieces.size - 1]) }
+}
+
 // Fails with the first mistake on every line that has one.
 pub fn read(text: Str) -> List<Piece> {
   claim if succeeds { source_of(result) == text.bytes }
+  claim if succeeds { know_their_passages(result) }
 
   var pieces = List<Piece>(), reasons = List<Remark>()
   var rest = text, line_number = 0
@@ -74,15 +93,25 @@ pub fn write(pieces: [Piece]) -> Text {
 
 fn read_line(line: Str, line_number: Int, edit pieces: List<Piece>) {
   claim if succeeds { source_of(pieces) == source_of(old pieces) + line.bytes }
+  claim if know_their_passages(old pieces) { know_their_passages(pieces) }
 
   var rest = line, place = Place { line: line_number, column: 1 }
   while not rest.is_empty() {
     (content, size) = read_first(rest) catch e { fail Remark { place, message: e.message } }
-    pieces.push(Piece { place, content })
+    pieces.push(Piece { place, content, only: passage_after(pieces) })
     starts_text = line_number == 1 and rest.size == line.size
     shown = if starts_text { rest[..size].trim_prefix(byte_order_mark) } else { rest[..size] }
     place = place.after(shown.char_count())
     rest = rest[size..]
+  }
+}
+
+fn passage_after(pieces: [Piece]) -> Side? {
+  last = try pieces.last()
+  match last.content {
+    :mark(:only(side)) => side
+    :mark(:end_only) => none
+    else => last.only
   }
 }
 

@@ -6,6 +6,7 @@ import ./mark { Distance }
 import ./mirror
 import ./numbers
 import ./parts { Parts }
+import ./passages
 import ./turns
 
 pub type Instructions {
@@ -16,6 +17,7 @@ pub type Instructions {
   pub readonly image: List<Piece>,
 }
   claim document.source_of(@pieces) == @source.bytes
+  claim document.know_their_passages(@pieces) and passages.are_not_nested(@pieces)
   claim declared.is_the_hand(@hand, @pieces)
   claim declared.describes(@known, @pieces)
   claim says_facing_first(@pieces)
@@ -24,7 +26,10 @@ pub type Instructions {
 
 spec fn is_image(original: Piece, image: Piece, known: Parts) -> Bool {
   :mark(before) = original.content else return image == original
+  if original.only is not none { return mirror.has_image(before, known) and image == original }
+
   mirror.has_image(before, known)
+    and image.only is none
     and image.content is :mark(after)
     and mirror.is_image(before, after, known)
 }
@@ -45,6 +50,7 @@ pub fn read(text: Str) -> Instructions {
   claim if succeeds { result.source == text }
 
   pieces = document.read(text)
+  passages.check(pieces)
   turns.check(pieces)
   check_facing(pieces)
   hand = declared.hand(pieces)
@@ -126,5 +132,9 @@ fn mirror_piece(piece: Piece, known: Parts) -> Piece {
   claim if succeeds { is_image(piece, result, known) }
 
   :mark(original) = piece.content else return piece
-  Piece { place: piece.place, content: :mark(mirror.of_mark(original, known)) }
+  image = mirror.of_mark(original, known)
+
+  // A passage's marks are checked like any others, but they're already as its worker reads them.
+  if piece.only is not none { return piece }
+  Piece { place: piece.place, content: :mark(image), only: none }
 }

@@ -64,6 +64,17 @@ test "a side of the sofa is refused until the worker's facing is known" {
   _ = read(`{facing back} {width a = 2 in}` + side)
 }
 
+test "a passage is copied unchanged, and its marks are checked, whichever hand it's for" {
+  start = "\{pair a | b} \{width a = 3 in} \{facing back}\n\{only {each("left", "right")}}\n"
+  marks = `{left} {sofa left} {cw} {part a} {1 in from the fixed left end of the a}`
+  shared = "{start}{marks}\n\{end only}\n"
+  expect mirrored(shared + `{hand left} {part a}`) == shared + `{hand right} {part b}`
+
+  wrong = each(`{part c}`, `{1 in from the top end of the c}`, `{4 in from the left end of the a}`)
+  expect read("{start}{wrong}\n\{end only}\n\{hand left}") fails Refused { reasons: [reason] }
+    and reason.place.line == 3
+}
+
 // The model builds a sofa in sixteenths of an inch, reflects the sofa, and describes each of the
 // two.
 type Step =

@@ -12,6 +12,8 @@ pub type Mark =
   | pair(Text, Text)      // {pair LA-100 | RA-100}
   | width(Text, Length)   // {width front rail = 72 in}
   | hand(Side)            // {hand left}
+  | only(Side)            // {only left}
+  | end_only              // {end only}
 
 pub type EdgeNoun = edge | end | side
 
@@ -29,6 +31,7 @@ pub table Malformed | message: Str {
   pair              | `write a pair as {pair ONE PART | THE OTHER}`
   width             | `write a width as {width PART = 72 1/2 in}`
   hand              | `write the file's hand as {hand left} or {hand right}`
+  passage           | `open a passage with {only left} or {only right}, and close it with {end only}`
   name              | "a part's name can't be empty, or have | or = in it"
 }
 
@@ -58,6 +61,9 @@ pub fn parse(inside: Str) -> Mark {
       :width(parse_name(name), parse_length(width))
     }
     ("hand", side) => :hand(Side.from_name(side else "") else fail Malformed.hand)
+    ("only", side) => :only(Side.from_name(side else "") else fail Malformed.passage)
+    ("end", some("only")) => :end_only
+    ("end", _) => fail Malformed.passage
     else => :direction(direction.parse(body) else fail Malformed.unknown)
   }
 }
@@ -73,6 +79,8 @@ pub fn Mark.text(self) -> Text {
     :pair(one, other) => "pair {one} | {other}"
     :width(name, width) => "width {name} = {width.text()}"
     :hand(side) => "hand {side.name}"
+    :only(side) => "only {side.name}"
+    :end_only => "end only"
   }
 
   "\{{body}}"
@@ -83,10 +91,14 @@ pub fn Mark.names_sofa_side(self) -> Bool {
     :direction(marked) => marked.heading is :sofa(_)
     :distance(distance) => distance.edge.heading is :sofa(_)
     :fixed(_) | :part(_) | :facing(_) | :pair(_, _) | :width(_, _) | :hand(_) => false
+    :only(_) | :end_only => false
   }
 }
 
 pub fn Mark.is_declaration(self) -> Bool { self is :pair(_, _) | :width(_, _) | :hand(_) }
+
+// Nothing is printed for it.
+pub fn Mark.is_silent(self) -> Bool { @is_declaration() or self is :only(_) | :end_only }
 
 pub fn Distance.phrase(self, edge: Str) -> Text {
   "{@length.text()} from the {edge} {@noun.name} of the {@part}"

@@ -10,6 +10,8 @@ test "each kind of mark is written as it was read" {
     "pair LA-100 | RA-100",
     "width front rail = 72 1/2 in",
     "hand left",
+    "only right",
+    "end only",
     "3 1/2 in from the fixed sofa left end of the top of the arm",
     "0.5 mm from the front edge of the seat",
   )
@@ -31,6 +33,7 @@ test "a malformed mark says what's wrong" {
   expect parse("pair LA-100") fails :pair
   expect parse(each("pair a |", "pair a | b | c", "width = 3 in")) fails :name
   expect parse(each("hand", "hand Left", "hand both", "hand left arm")) fails :hand
+  expect parse(each("only", "only LEFT", "only front", "end", "end only left")) fails :passage
   expect parse("width rail") fails :width
   expect parse(each("width rail = 3", "1/0 in from the left edge of the rail")) fails :length
   expect parse(

@@ -33,7 +33,7 @@ fn ends_in_number(earlier: [Piece]) -> Bool {
   for piece in reverse earlier {
     text: Str = match piece.content {
       :prose(words) | :mark(:fixed(words) | :part(words)) => words
-      :mark(:pair(_, _) | :width(_, _) | :hand(_)) => ""  // The sheet leaves these out.
+      :mark(:pair(_, _) | :width(_, _) | :hand(_) | :only(_) | :end_only) => ""
       :brace(_) | :mark(:direction(_) | :distance(_) | :facing(_)) => return false
     }
 

@@ -8,30 +8,32 @@ import ./length { Length }
 import ./mark { Mark }
 
 pub fn text(marked: Instructions) -> Text {
-  claim result.bytes == sheet_of(marked.pieces.chunks_by(piece => piece.place.line))
+  claim result.bytes == sheet_of(marked.pieces.chunks_by(piece => piece.place.line), marked)
 
   var sheet = "", view: View? = none
   lines = marked.pieces.chunks_by(piece => piece.place.line)
   for at, pieces in lines {
-    invariant sheet.bytes == sheet_of(lines[..at])
+    invariant sheet.bytes == sheet_of(lines[..at], marked)
     invariant view == facing_after_lines(lines[..at])
 
-    sheet.add(line_text(pieces, edit view))
+    sheet.add(line_text(pieces, marked, edit view))
   }
 
   sheet
 }
 
-fn line_text(pieces: [Piece], edit view: View?) -> Text {
-  claim result.bytes == line_of(pieces, old view)
+fn line_text(pieces: [Piece], marked: Instructions, edit view: View?) -> Text {
+  claim result.bytes == line_of(pieces, marked, old view)
   claim view == facing_after(pieces, old view)
 
   var line = ""
   for at, piece in pieces {
-    invariant line.bytes == words_of(pieces[..at], old view)
+    invariant line.bytes == words_of(pieces[..at], marked, old view)
     invariant view == facing_after(pieces[..at], old view)
 
     if piece.content is :mark(:facing(next)) { view = next }
+    if not piece.is_for(marked.hand) { continue }
+
     match piece.content {
       :prose(prose) => line.add(prose)
       :brace(brace) => line.push_char(brace)
@@ -39,9 +41,9 @@ fn line_text(pieces: [Piece], edit view: View?) -> Text {
     }
   }
 
-  // A line that only declares things leaves no blank line behind.
-  has_declaration = pieces.any(piece => piece.content is :mark(found) and found.is_declaration())
-  if not has_declaration or not line.is_blank() { return line }
+  // A line that only declares things, or opens or closes a passage, leaves no blank line behind.
+  has_silent_mark = pieces.any(piece => piece.content is :mark(found) and found.is_silent())
+  if not has_silent_mark or not line.is_blank() { return line }
   if line.starts_with(byte_order_mark) { byte_order_mark } else { "" }
 }
 
@@ -53,7 +55,7 @@ fn as_prose(marked: Mark, view: View?) -> Text {
     :fixed(words) | :part(words) => words
     :distance(distance) => distance.phrase(as_seen(distance.edge, view))
     :facing(next) => "Face {next.description}."
-    :pair(_, _) | :width(_, _) | :hand(_) => ""
+    :pair(_, _) | :width(_, _) | :hand(_) | :only(_) | :end_only => ""
   }
 }
 
@@ -69,29 +71,32 @@ fn as_seen(marked: Direction, view: View?) -> Text {
 }
 
 // What follows says what a sheet has to read. It's kept apart from the code above on purpose.
-spec fn sheet_of(lines: [[Piece]]) -> [u8] {
+spec fn sheet_of(lines: [[Piece]], marked: Instructions) -> [u8] {
   last = lines.last() else return []
   earlier = lines[..lines.size - 1]
-  sheet_of(earlier) + line_of(last, facing_after_lines(earlier))
+  sheet_of(earlier, marked) + line_of(last, marked, facing_after_lines(earlier))
 }
 
-spec fn line_of(pieces: [Piece], at_first: View?) -> [u8] {
-  words = words_of(pieces, at_first)
-  declares = any piece in pieces {
-    piece.content is :mark(:pair(_, _) | :width(_, _) | :hand(_))
+spec fn line_of(pieces: [Piece], marked: Instructions, at_first: View?) -> [u8] {
+  words = words_of(pieces, marked, at_first)
+  has_silent_mark = any piece in pieces {
+    piece.content is :mark(:pair(_, _) | :width(_, _) | :hand(_) | :only(_) | :end_only)
   }
 
   is_blank = every code in utf8_chars(words) { is_blank_char(code) }
-  if not declares or not is_blank { return words }
+  if not has_silent_mark or not is_blank { return words }
   if words.starts_with("\u{feff}") { "\u{feff}".bytes } else { [] }
 }
 
-spec fn words_of(pieces: [Piece], at_first: View?) -> [u8] {
+spec fn words_of(pieces: [Piece], marked: Instructions, at_first: View?) -> [u8] {
   last = pieces.last() else return []
-  words_of(pieces[..pieces.size - 1], at_first) + match last.content {
+  earlier = words_of(pieces[..pieces.size - 1], marked, at_first)
+  if last.only is some(side) and side != marked.hand { return earlier }
+
+  earlier + match last.content {
     :prose(prose) => prose.bytes
     :brace(brace) => "{brace}".bytes
-    :mark(marked) => wording(marked, facing_after(pieces, at_first))
+    :mark(found) => wording(found, facing_after(pieces, at_first))
   }
 }
 
@@ -122,7 +127,7 @@ spec fn wording(marked: Mark, view: View?) -> [u8] {
     :facing(:back) => "Face the back of the frame.".bytes
     :facing(:upturned) => "Face the front of the upturned frame.".bytes
     :facing(:upturned_back) => "Face the back of the upturned frame.".bytes
-    :pair(_, _) | :width(_, _) | :hand(_) => []
+    :pair(_, _) | :width(_, _) | :hand(_) | :only(_) | :end_only => []
   }
 }
 
@@ -148,10 +153,12 @@ spec fn sees_left_as_left(view: View?) -> Bool {
   is_behind == is_rolled_over
 }
 
-// If both hands' sheets measure from the same side of the worker, their numbers add up to the width
-// that the writer declared. If they measure from opposite sides, the numbers are equal.
+// If both hands' sheets measure a shared hole from the same side of the worker, their numbers add
+// up to the width that the writer declared. If they measure from opposite sides, the numbers are
+// equal.
 pub proof fn holes_mirror_each_other(marked: Instructions, at: Size, name: Text, width: Length) {
   require at < marked.pieces.size, declared.is_width(marked.pieces, name, width)
+  require marked.pieces[at].only is none
   claim if marked.pieces[at].content is :mark(:distance(original))
       and original.edge.heading is not :unhanded(_)
       and (original.part == name or declared.is_pair(marked.pieces, original.part, name)) {
@@ -169,9 +176,9 @@ pub proof fn holes_mirror_each_other(marked: Instructions, at: Size, name: Text,
   both_face_alike(marked, at)
 }
 
-// On the two hands' sheets, a side or a turn is the same if it's fixed, and opposite if it isn't.
+// A side or a turn that both sheets have is the same if it's fixed, and opposite if it isn't.
 pub proof fn only_fixed_directions_agree(marked: Instructions, at: Size) {
-  require at < marked.pieces.size
+  require at < marked.pieces.size, marked.pieces[at].only is none
   claim if marked.pieces[at].content is :mark(:direction(original))
       and original.heading is not :unhanded(_) {
     marked.image[at].content is :mark(:direction(image))

@@ -37,6 +37,19 @@ test "the hand is left off the sheet like any other declaration" {
   expect printed("\{hand left}\nGo\{hand left}.\n \{hand left} \{pair a | b}\n") == "Go.\n"
 }
 
+test "a sheet has its own hand's passages as they're written, and none of the other's" {
+  rest = "\r\nA\r\n \{only left} \r\n\{left}\r\n\r\n\{end only}\r\n"
+    + "\{only right}\r\n\r\nB \{\{\r\n\t\{end only}\r\nC"
+  expect printed(`{hand left}` + rest) == "A\r\nleft\r\n\r\nC"
+  expect printed(`{hand right}` + rest) == "A\r\n\r\nB \{\r\nC"
+}
+
+test "a byte-order mark before a passage is kept on both sheets" {
+  start = "\u{feff}\{only left}\nA\n\{end only}\n"
+  expect printed(start + `{hand left}`) == "\u{feff}A\n"
+  expect printed(start + `{hand right}`) == "\u{feff}"
+}
+
 test "a line of declarations leaves nothing behind, even if it ends in a no-break space" {
   expect printed("\{pair a | b} \u{a0}\nGo.") == "Go."
 }

@@ -1,0 +1,49 @@
+// Refuses passages that aren't laid out as {only left}, some lines and {end only}.
+import ./document { Piece, Refused, Remark }
+
+table Problem | message: Str {
+  shared_line | "put this mark on a line of its own"
+  nested      | `this passage is inside another; close that one first with {end only}`
+  no_hand     | `a passage needs the file's own hand; declare {hand left} or {hand right}`
+  unclosed    | `this passage is never closed; put {end only} after its last line`
+  stray_end   | `this closes no passage; remove it, or open one with {only left} or {only right}`
+  declaration | "a declaration holds for both hands; move this one out of the passage"
+}
+
+pub fn check(pieces: [Piece]) {
+  claim if succeeds { are_not_nested(pieces) }
+
+  has_hand = pieces.any(piece => piece.content is :mark(:hand(_)))
+  last_end = pieces.last_where(piece => piece.content is :mark(:end_only))
+  var reasons = List<Remark>()
+  for line in pieces.chunks_by(piece => piece.place.line) {
+    is_shared = line.count(piece => not (piece.content is :prose(prose) and prose.is_blank())) > 1
+    for piece in line {
+      is_closed = last_end is some(end) and piece.place.is_before(end.place)
+      found = problem(piece, is_shared, has_hand, is_closed) else continue
+      reasons.push(Remark { place: piece.place, message: found.message })
+    }
+  }
+
+  if not reasons.is_empty() { fail Refused { reasons } }
+}
+
+fn problem(piece: Piece, shares_line: Bool, has_hand: Bool, is_closed: Bool) -> Problem? {
+  :mark(marked) = piece.content else return none
+  is_inside = piece.only is not none
+  match marked {
+    :only(_) | :end_only if shares_line => :shared_line
+    :only(_) if is_inside => :nested
+    :only(_) if not has_hand => :no_hand
+    :only(_) if not is_closed => :unclosed
+    :end_only if not is_inside => :stray_end
+    _ if is_inside and marked.is_declaration() => :declaration
+    else => none
+  }
+}
+
+pub spec fn are_not_nested(pieces: [Piece]) -> Bool {
+  every piece in pieces {
+    if piece.content is :mark(:only(_)) { piece.only is none }
+  }
+}

@@ -1,0 +1,43 @@
+// Each is the place of a mistake, and the start of what's said about it.
+fn reasons_for(text: Str) -> List<Text> {
+  check(document.read(text)) catch e {
+    return e.reasons.map(
+      reason => "{reason.place.line}:{reason.place.column}: {reason.message.cut(';').0}"
+    )
+  }
+
+  []
+}
+
+test "a passage's marks may have blanks beside them, and the hand may come later" {
+  blank = each("", " \t", "\r", "\u{a0}", "\u{feff}")
+  passage = "{blank}\{only {each("left", "right")}}{blank}\n{each("", "Go.\n")}{blank}\{end only}"
+  expect reasons_for("{passage}\n\{hand left}\n{passage}") == []
+}
+
+test "neither mark may share its line" {
+  other = each("x", `{{`, `{up}`, `{fixed -}`)
+  message = "put this mark on a line of its own"
+  expect reasons_for("\{hand left}\n\{only left} {other}\n\{end only}{other}")
+    == ["2:1: {message}", "3:1: {message}"]
+  expect reasons_for("\{hand left}\{only left}\nx \{end only}")
+    == ["1:12: {message}", "2:3: {message}"]
+  expect reasons_for("\{hand left}\n\{only left}\{end only}")
+    == ["2:1: {message}", "2:12: {message}"]
+}
+
+test "a passage needs a hand, and has to be closed before the next one and the end" {
+  (open, close) = ("\{only {each("left", "right")}}\n", " \{end only}\n")
+  hand = `{hand left}`
+  expect reasons_for(open + close) == ["1:1: a passage needs the file's own hand"]
+  expect reasons_for(open + open + close + hand) == ["2:1: this passage is inside another"]
+  expect reasons_for("{hand}\n" + open + close + open) == ["4:1: this passage is never closed"]
+  expect reasons_for(open + close + close + hand) == ["3:2: this closes no passage"]
+  expect reasons_for(close) == ["1:2: this closes no passage"]
+}
+
+test "nothing is declared inside a passage, even if it's a repeat" {
+  declaration = each(`{hand left}`, `{pair a | b}`, `{width a = 1 in}`)
+  expect reasons_for("\{hand left}{declaration}\n\{only right}\nGo {declaration}\n\{end only}")
+    == ["3:4: a declaration holds for both hands"]
+}
