@@ -53,6 +53,7 @@ pub fn read(text: Str) -> Instructions {
   passages.check(pieces)
   turns.check(pieces)
   check_facing(pieces)
+  passages.check_facings(pieces)
   hand = declared.hand(pieces)
   known = declared.parts(pieces)
   image = mirror_pieces(pieces, known)

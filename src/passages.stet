@@ -1,4 +1,5 @@
-// Refuses passages that aren't laid out as {only left}, some lines and {end only}.
+// Refuses passages that are misplaced, or that the shared steps around them couldn't rely on.
+import ./direction { View }
 import ./document { Piece, Refused, Remark }
 
 table Problem | message: Str {
@@ -40,6 +41,33 @@ fn problem(piece: Piece, shares_line: Bool, has_hand: Bool, is_closed: Bool) -> 
     _ if is_inside and marked.is_declaration() => :declaration
     else => none
   }
+}
+
+// The shared steps after a passage are printed for one facing, whether or not the worker read it.
+pub fn check_facings(pieces: [Piece]) {
+  var latest: View? = none, shared: View? = none, reasons = List<Remark>()
+  for piece in pieces {
+    match (piece.content, shared) {
+      (:mark(:facing(view)), _) if piece.only is none => {
+        latest = view
+        shared = view
+      }
+      (:mark(:facing(view)), some(_)) => latest = view
+      (:mark(:facing(_)), none) => {
+        message = "a passage can't have the first facing; say what the worker faces before it opens"
+        reasons.push(Remark { place: piece.place, message })
+      }
+      (:mark(:end_only), some(view)) if latest != view => {
+        message = "a passage has to end with the facing that it began with; "
+          + "put \{facing {view.label}} before this line"
+        reasons.push(Remark { place: piece.place, message })
+        latest = view
+      }
+      else => {}
+    }
+  }
+
+  if not reasons.is_empty() { fail Refused { reasons } }
 }
 
 pub spec fn are_not_nested(pieces: [Piece]) -> Bool {

@@ -1,6 +1,8 @@
+import ./instructions
+
 // Each is the place of a mistake, and the start of what's said about it.
 fn reasons_for(text: Str) -> List<Text> {
-  check(document.read(text)) catch e {
+  _ = instructions.read(text) catch e {
     return e.reasons.map(
       reason => "{reason.place.line}:{reason.place.column}: {reason.message.cut(';').0}"
     )
@@ -40,4 +42,25 @@ test "nothing is declared inside a passage, even if it's a repeat" {
   declaration = each(`{hand left}`, `{pair a | b}`, `{width a = 1 in}`)
   expect reasons_for("\{hand left}{declaration}\n\{only right}\nGo {declaration}\n\{end only}")
     == ["3:4: a declaration holds for both hands"]
+}
+
+test "a passage may change the facing, but has to end with the one that it began with" {
+  (before, inside, last) = (each(View.all), each(View.all), each(View.all))
+  passage = "\{only {each("left", "right")}}\n"
+    + "\{facing {inside.label}} \{facing {last.label}}\n\{end only}\n"
+  text = "\{hand left} \{facing front} \{facing {before.label}}\n{passage}\{only left}\n\{end only}"
+  expect reasons_for(text)
+    == if last == before {
+      []
+    } else {
+      ["4:1: a passage has to end with the facing that it began with"]
+    }
+}
+
+test "a passage can't have the first facing, or a side of the sofa before it" {
+  (open, close) = ("\{hand left}\n\{only {each("left", "right")}}\n", "\n\{end only}\n")
+  expect reasons_for(open + `{facing front}` + close + `{facing front}`)
+    == ["3:1: a passage can't have the first facing"]
+  expect reasons_for(open + `{sofa left}` + close) is [reason]
+    and reason.starts_with("3:1: say what")
 }
