@@ -25,6 +25,11 @@ pub data Piece { place: Place, content: Content, only: Side? }
 // Whether it's meant for this hand's sheet. With no hand, that's just what both sheets share.
 pub fn Piece.is_for(self, hand: Side?) -> Bool { @only is none or @only == hand }
 
+// Whether it's a mark that nothing is printed for.
+pub fn Piece.is_silent(self) -> Bool {
+  @content is :mark(marked) and (marked.is_declaration() or marked is :only(_) | :end_only)
+}
+
 // Something to tell the writer about their text.
 pub data Remark { place: Place, message: Text }
 
@@ -89,6 +94,27 @@ pub fn write(pieces: [Piece]) -> Text {
   }
 
   text
+}
+
+// The numbers of the lines that are on neither sheet, since they only declare things, or open or
+// close a passage.
+pub fn unprinted_lines(pieces: [Piece]) -> Set<Int> {
+  var numbers = Set<Int>()
+  for line in pieces.chunks_by(piece => piece.place.line) {
+    if line.all(is_printed_blank) and line.any(piece => piece.is_silent()) {
+      numbers.add(line[0].place.line)
+    }
+  }
+
+  numbers
+}
+
+fn is_printed_blank(piece: Piece) -> Bool {
+  if piece.content is :prose(words) | :mark(:fixed(words)) {
+    words.is_blank()
+  } else {
+    piece.is_silent()
+  }
 }
 
 fn read_line(line: Str, line_number: Int, edit pieces: List<Piece>) {

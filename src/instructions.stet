@@ -57,7 +57,7 @@ pub fn read(text: Str) -> Instructions {
   hand = declared.hand(pieces)
   known = declared.parts(pieces)
   image = mirror_pieces(pieces, known)
-  numbers.check(pieces, image)
+  numbers.check(pieces, image, hand)
   Instructions { source: text, pieces, hand, known, image }
 }
 

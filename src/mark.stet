@@ -97,9 +97,6 @@ pub fn Mark.names_sofa_side(self) -> Bool {
 
 pub fn Mark.is_declaration(self) -> Bool { self is :pair(_, _) | :width(_, _) | :hand(_) }
 
-// Nothing is printed for it.
-pub fn Mark.is_silent(self) -> Bool { @is_declaration() or self is :only(_) | :end_only }
-
 pub fn Distance.phrase(self, edge: Str) -> Text {
   "{@length.text()} from the {edge} {@noun.name} of the {@part}"
 }

@@ -1,19 +1,22 @@
 // Refuses a number that would be read as part of a recalculated distance. The mirror would keep the
 // number and change the rest, which makes "hole 2 3/8 in" of hole 2 {71 5/8 in from ...}.
 import unicode
-import ./direction
+import ./direction { Side }
 import ./document { Piece, Refused, Remark }
 
 const message = "a number runs into this distance; put the whole number inside the mark, "
   + "or part them with a word or a comma and a space"
 
-// It looks at both hands, since a part that's named between the two differs from one to the other.
-pub fn check(pieces: [Piece], image: [Piece]) {
+// It looks at both hands, since the parts and passages between the two differ from one to the
+// other.
+pub fn check(pieces: [Piece], image: [Piece], hand: Side?) {
   require image.size == pieces.size
 
   var reasons = List<Remark>()
   for at, piece in pieces {
-    if is_recalculated(piece) and (ends_in_number(pieces[..at]) or ends_in_number(image[..at])) {
+    if not is_recalculated(piece) { continue }
+
+    if follows_number(pieces, at, hand) or follows_number(image, at, hand?.opposite()) {
       reasons.push(Remark { place: piece.place, message })
     }
   }
@@ -27,10 +30,14 @@ fn is_recalculated(piece: Piece) -> Bool {
     and distance.edge.heading is not :unhanded(_)
 }
 
-// Whether a distance that came next on the sheet would be read as one with an unmarked digit.
-fn ends_in_number(earlier: [Piece]) -> Bool {
+// Whether this hand's sheet has the distance, and it would be read as one with an unmarked digit.
+fn follows_number(pieces: [Piece], at: Size, hand: Side?) -> Bool {
+  if not pieces[at].is_for(hand) { return false }
+
   var gap = List<Char>()  // what can be seen after the digit, in no particular order
-  for piece in reverse earlier {
+  for piece in reverse pieces[..at] {
+    if not piece.is_for(hand) { continue }
+
     text: Str = match piece.content {
       :prose(words) | :mark(:fixed(words) | :part(words)) => words
       :mark(:pair(_, _) | :width(_, _) | :hand(_) | :only(_) | :end_only) => ""

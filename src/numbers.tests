@@ -1,6 +1,7 @@
 // These read the two hands' sheets as a worker would, to see whether a number joins a distance.
 import ./instructions
 import ./sheet
+import ./words
 
 // What may come between a number and a distance. The only N in a text is the one for its number.
 table Between | text: Str {
@@ -22,6 +23,10 @@ table Between | text: Str {
   pair        | `{pair a1 | b1}`
   width_line  | "\{width post = 2 in}\n"
   hand        | `{hand left}`
+  left_word   | "\n\{only left}\nx\n\{end only}\n"
+  right_word  | "\n\{only right}\nx\n\{end only}\n"
+  left_part   | "\n\{only left}\n\{part -}\n\{end only}\n"
+  right_part  | "\n\{only right}\n\{part -}\n\{end only}\n"
   fixed_digit | `{fixed 2}`
   fixed_dash  | `{fixed -}`
   fixed_point | `{fixed .}`
@@ -53,7 +58,7 @@ fn runs_in(printed: Str) -> Bool {
 // A letter stands in for the number, so that both sheets can be printed even if it's refused.
 fn expect_refusal_to_match_sheets(gap: [Between]) {
   rest = gap.map(between => between.text).join("") + `{36 in from the fixed left end of the rail}`
-  one = instructions.read("{declarations}N{rest}")
+  one = instructions.read("{declarations}N{rest}\{hand left}")
   other = instructions.read(one.mirrored_text())
   is_misread = runs_in(sheet.text(one)) or runs_in(sheet.text(other))
   for hand in [one, other] {
@@ -80,4 +85,12 @@ test "a number may come before a distance that keeps its own" {
 test "only an unmarked digit from 0 to 9 counts as a number" {
   distance = `{3 in from the fixed left end of the rail}`
   expect not is_refused("{each("", "½", "٣", `{fixed 12}`, `{part a1}`, distance)} {distance}")
+}
+
+test "a number and a distance meet only on a sheet that has both" {
+  (one, other) = (each("left", "right", "both"), each("left", "right", "both"))
+  number = words.for_hand(one, "Drill hole 2")
+  distance = words.for_hand(other, `{3 in from the fixed left end of the rail}`)
+  expect is_refused("\{hand {each("left", "right")}}\n{number}{distance}")
+    == (one == other or one == "both" or other == "both")
 }

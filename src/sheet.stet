@@ -42,7 +42,7 @@ fn line_text(pieces: [Piece], marked: Instructions, edit view: View?) -> Text {
   }
 
   // A line that only declares things, or opens or closes a passage, leaves no blank line behind.
-  has_silent_mark = pieces.any(piece => piece.content is :mark(found) and found.is_silent())
+  has_silent_mark = pieces.any(piece => piece.is_silent())
   if not has_silent_mark or not line.is_blank() { return line }
   if line.starts_with(byte_order_mark) { byte_order_mark } else { "" }
 }

@@ -1,13 +1,17 @@
 // Refuses a turn that's only partly marked. The mirror would flip the mark and keep the rest, which
 // makes "counter-counterclockwise" of counter-{clockwise}.
 import unicode
-import ./direction
+import ./direction { Side }
 import ./document { Piece, Refused, Remark }
 
 pub fn check(pieces: [Piece]) {
+  unprinted = document.unprinted_lines(pieces)
   var reasons = List<Remark>()
   for at, piece in pieces {
-    if is_flipping_turn(piece) and unmarked_start(pieces[..at]) is some(start) {
+    if not is_flipping_turn(piece) { continue }
+
+    hands = Side.all.filter(hand => piece.is_for(hand))
+    if hands.filter_map(hand => unmarked_start(pieces[..at], hand, unprinted)) is [start, ..] {
       message = "this turn is only partly marked; mark all of it, as in \{counterclockwise}, "
         + "or if \"{start}\" is another word, write \{fixed {start}} and a space"
       reasons.push(Remark { place: piece.place, message })
@@ -24,12 +28,14 @@ fn is_flipping_turn(piece: Piece) -> Bool {
     and word.opposites is :turn | :short_turn
 }
 
-// The letters at the end of these pieces, if a turn that came next would be read as one word with
-// them. It looks back over line breaks, since text is often wrapped at a hyphen or a syllable.
-fn unmarked_start(earlier: [Piece]) -> Text? {
+// The letters that end this hand's sheet so far, if a turn that came next would be read as one word
+// with them. It looks back over line breaks, since text is often wrapped at a hyphen or a syllable.
+fn unmarked_start(earlier: [Piece], hand: Side, unprinted: Set<Int>) -> Text? {
   var word = ""
   var next: Char? = none  // the first of the spaces and hyphens that have just been passed
   for piece in reverse earlier {
+    if not piece.is_for(hand) or unprinted.has(piece.place.line) { continue }
+
     var text: Str = match piece.content {
       :prose(words) | :mark(:fixed(words)) => words
       else => return none

@@ -43,3 +43,16 @@ test "a prefix is part of the turn wherever it's broken, unless it's the end of 
   expect is_refused("Turn it {broken}{each("", "-", " ")}\{clockwise}")
   expect not is_refused("Turn it en{broken} \{clockwise}")
 }
+
+test "a prefix and a turn meet only on a sheet that has both" {
+  (one, other) = (each("left", "right", "both"), each("left", "right", "both"))
+  expect is_refused(words.for_hand(one, "counter-") + words.for_hand(other, `{clockwise}`))
+    == (one == other or one == "both" or other == "both")
+}
+
+test "a prefix is part of the turn across lines that either sheet leaves out" {
+  (left, right) = (words.for_hand("left", "sink it,"), words.for_hand("right", `{up}`))
+  unprinted = each(left, right, " \{hand left}\n", "\{pair a | b} \{width a = 1 in}\r\n")
+  expect is_refused("counter-\n{unprinted}\{clockwise}")
+  expect not is_refused("counter-\n{left}{right}\{clockwise}")
+}

@@ -58,3 +58,8 @@ pub const breaks: List<Text> = [
   "\u{a0}",
   "\u{2011}",
 ]
+
+// A line for the "left" or the "right" sheet, or for "both".
+pub fn for_hand(hand: Str, line: Str) -> Text {
+  if hand == "both" { "{line}\n" } else { "\{only {hand}}\n{line}\n\{end only}\n" }
+}
