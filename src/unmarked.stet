@@ -1,6 +1,6 @@
 // Finds what mirroring will leave alone though it may depend on the hand.
 import unicode
-import ./direction { Opposites }
+import ./direction { Opposites, Side }
 import ./document { Piece, Place, Remark }
 import ./instructions { Instructions }
 import ./parts { Parts }
@@ -59,17 +59,54 @@ pub fn remarks(original: Instructions) -> List<Remark> {
   described
 }
 
-// The findings are in the order of the text. It's searched as a whole, since what's listed may be
-// wrapped over lines.
+// The findings are in the order of the text. Each sheet is searched as a whole, since what's listed
+// may be wrapped over lines, and the lines that meet differ from one sheet to the other.
 pub fn find(original: Instructions) -> List<Finding> {
-  claim lists_every_direction(result, original)
+  claim lists_every_direction(result, original, :left)
+  claim lists_every_direction(result, original, :right)
 
-  text = original.pieces.flat_map(piece => searched_text(piece, original.known))
-  var found = direction_words(text)
-  found.append(abbreviated_directions(text))
-  found.append(handed_parts(text, original.known))
-  found.sort_by(finding => finding.start)
+  shared = searched_sheet(original, none)
+  var found = if original.pieces.all(piece => piece.only is none) {
+    search(shared, original.known)
+  } else {
+    left = search(searched_sheet(original, :left), original.known)
+    right = search(searched_sheet(original, :right), original.known)
+    longest_at_each_start((left + right).filter(finding => finding.is_partly_in(shared)))
+  }
+
+  found.sort_by(finding => (finding.start, Int(finding.kind)))
   found
+}
+
+fn search(text: [Char], known: Parts) -> List<Finding> {
+  claim lists_words(result, text, text.size) and lists_abbreviations(result, text, text.size)
+
+  direction_words(text) + abbreviated_directions(text) + handed_parts(text, known)
+}
+
+fn Finding.is_partly_in(self, text: [Char]) -> Bool {
+  text[@start..@start + @words.size].any(c => not c.is_space())
+}
+
+fn longest_at_each_start(found: [Finding]) -> List<Finding> {
+  var longest = Map<(Int, Kind), Finding>()
+  for finding in found {
+    edit kept = longest.get_or_insert((finding.start, finding.kind), finding)
+    if kept.words.size < finding.words.size { kept = finding }
+  }
+
+  longest.values()
+}
+
+// What's searched of a hand's sheet, or with no hand, of what both share. What isn't printed turns
+// to spaces, so that the lines around it meet and every character keeps its position.
+fn searched_sheet(original: Instructions, hand: Side?) -> List<Char> {
+  unprinted = document.unprinted_lines(original.pieces)
+  original.pieces.flat_map(piece => {
+    text = searched_text(piece, original.known)
+    is_printed = piece.is_for(hand) and not unprinted.has(piece.place.line)
+    if is_printed { text } else { List.filled(text.size, ' ') }
+  })
 }
 
 // The piece as it's written, with what's marked blanked out.
@@ -329,9 +366,20 @@ const knows_abbreviations: Bool = promised_abbreviations.all(
     and word.all(c => c > ' ')
 )
 
-spec fn lists_every_direction(found: [Finding], original: Instructions) -> Bool {
-  text = original.pieces.flat_map(piece => searched_text(piece, original.known))
-  lists_words(found, text, text.size) and lists_abbreviations(found, text, text.size)
+// Each direction word or abbreviation on this hand's sheet is inside a finding, unless it's in a
+// passage.
+spec fn lists_every_direction(found: [Finding], original: Instructions, hand: Side) -> Bool {
+  text = searched_sheet(original, hand)
+  shared = searched_sheet(original, none)
+  every start in 0..min(text.size, shared.size) {
+    every end in start + 1..=text.size {
+      if not shared[start].is_space()
+          and ((is_word(text, start, end) and is_promised(text[start..end]))
+            or is_abbreviation(text, start, end)) {
+        any finding in found { covers(finding, start, end) }
+      }
+    }
+  }
 }
 
 // Each direction word that starts before `limit` is inside a finding.

@@ -1,4 +1,4 @@
-import ./words { Capitals }
+import ./words { Capitals, for_hand }
 
 fn listed(text: Str) -> List<Text> {
   remarks(instructions.read(text))
@@ -235,4 +235,44 @@ test "an abbreviation hides nothing that's next to it" {
     `2:19 unmarked direction "L.H"`,
     `2:21 unmarked handed part "H"`,
   ]
+}
+
+const either_file =
+  `{hand left} {pair LA-100 | RA-100} {pair arm | arm post} {width left post = 2 in}`
+
+test "nothing in a passage is listed, and what's around it is listed once" {
+  inside = each("left, L/H, LA-100", "clock-\nwise", `{1 in from the top edge of the left post}`)
+  passage = for_hand(each("left", "right"), inside)
+  expect listed("{either_file}\nleft.\n{passage}é RA-100") == [
+    `2:1 unmarked direction "left"`,
+    "{3 + passage.count("\n")}:3 unmarked handed part \"RA-100\"",
+  ]
+}
+
+test "a direction or a name is listed once if it meets across lines that a sheet leaves out" {
+  (kind, start, end) =
+    each(("direction", "clock-", "wise"), ("direction", "L/", "H"), ("handed part", "LA-", "100"))
+  (left, right) = (for_hand("left", "x"), for_hand("right", `{up}`))
+  unprinted = each(left, right, "\{only left}\n \{end only} \n", "\{hand left} \{pair a | b}\r\n")
+  expect listed("{either_file}\nGo {start}\n{unprinted}{end}")
+    == ["2:4 unmarked {kind} \"{start} {end}\""]
+  expect listed("{either_file}\nGo {start}\n{left}{right}{end}") == []
+}
+
+test "what's wrapped into or out of a passage is listed, but not from one passage to another" {
+  (one, other) = (each("left", "right", "both"), each("left", "right", "both"))
+  line = if one == "both" { 2 } else { 3 }
+  expect listed("{either_file}\n{for_hand(one, "clock-")}\n{for_hand(other, "wise")}")
+    == if one == "both" or other == "both" {
+      ["{line}:1 unmarked direction \"clock- wise\""]
+    } else {
+      []
+    }
+}
+
+test "where the sheets read differently, each place is listed once" {
+  passage = for_hand(each("left", "right"), "x")
+  expect listed("{either_file}\narm\n{passage}post") == [`2:1 unmarked handed part "arm post"`]
+  expect listed("{either_file}\nanti-\n{passage}clockwise")
+    == [`2:1 unmarked direction "anti- clockwise"`, `6:1 unmarked direction "clockwise"`]
 }
