@@ -7,6 +7,7 @@ import ./mirror
 import ./numbers
 import ./parts { Parts }
 import ./passages
+import ./steps
 import ./turns
 
 pub type Instructions {
@@ -14,6 +15,7 @@ pub type Instructions {
   pub readonly pieces: List<Piece>,
   pub readonly hand: Side?,
   pub readonly known: Parts,
+  pub readonly step_numbers: Map<Text, Int>,
   pub readonly image: List<Piece>,
 }
   claim document.source_of(@pieces) == @source.bytes
@@ -21,6 +23,7 @@ pub type Instructions {
   claim declared.is_the_hand(@hand, @pieces)
   claim declared.describes(@known, @pieces)
   claim says_facing_first(@pieces)
+  claim steps.are_numbered(@step_numbers, @pieces, @hand)
   claim @image.size == @pieces.size
   claim every i in 0..@pieces.size { is_image(@pieces[i], @image[i], @known) }
 
@@ -57,8 +60,9 @@ pub fn read(text: Str) -> Instructions {
   hand = declared.hand(pieces)
   known = declared.parts(pieces)
   image = mirror_pieces(pieces, known)
+  step_numbers = steps.numbers(pieces, hand)
   numbers.check(pieces, image, hand)
-  Instructions { source: text, pieces, hand, known, image }
+  Instructions { source: text, pieces, hand, known, step_numbers, image }
 }
 
 pub fn Instructions.mirrored_text(self) -> Text { @mirrored().source }

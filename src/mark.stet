@@ -14,6 +14,8 @@ pub type Mark =
   | hand(Side)            // {hand left}
   | only(Side)            // {only left}
   | end_only              // {end only}
+  | step(Text?)           // {step} or {step glue}
+  | see(Text)             // {see glue}
 
 pub type EdgeNoun = edge | end | side
 
@@ -33,6 +35,7 @@ pub table Malformed | message: Str {
   hand              | `write the file's hand as {hand left} or {hand right}`
   passage           | `open a passage with {only left} or {only right}, and close it with {end only}`
   name              | "a part's name can't be empty, or have | or = in it"
+  step_name         | `name a step as in {step glue} and {see glue}, with no | or = in the name`
 }
 
 // Reads what's between the braces.
@@ -64,6 +67,9 @@ pub fn parse(inside: Str) -> Mark {
     ("only", side) => :only(Side.from_name(side else "") else fail Malformed.passage)
     ("end", some("only")) => :end_only
     ("end", _) => fail Malformed.passage
+    ("step", none) => :step(none)
+    ("step", some(name)) => :step(parse_step_name(name))
+    ("see", name) => :see(parse_step_name(name else ""))
     else => :direction(direction.parse(body) else fail Malformed.unknown)
   }
 }
@@ -81,6 +87,9 @@ pub fn Mark.text(self) -> Text {
     :hand(side) => "hand {side.name}"
     :only(side) => "only {side.name}"
     :end_only => "end only"
+    :step(none) => "step"
+    :step(some(name)) => "step {name}"
+    :see(name) => "see {name}"
   }
 
   "\{{body}}"
@@ -91,7 +100,7 @@ pub fn Mark.names_sofa_side(self) -> Bool {
     :direction(marked) => marked.heading is :sofa(_)
     :distance(distance) => distance.edge.heading is :sofa(_)
     :fixed(_) | :part(_) | :facing(_) | :pair(_, _) | :width(_, _) | :hand(_) => false
-    :only(_) | :end_only => false
+    :only(_) | :end_only | :step(_) | :see(_) => false
   }
 }
 
@@ -146,4 +155,8 @@ fn parse_length(text: Str) -> Length { length.parse(text.trim()) else fail Malfo
 fn parse_name(text: Str) -> Text {
   if text.is_blank() or text.has('|') or text.has('=') { fail Malformed.name }
   text.trim()
+}
+
+fn parse_step_name(text: Str) -> Text {
+  parse_name(text) catch _ { fail Malformed.step_name }
 }

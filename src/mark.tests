@@ -12,6 +12,9 @@ test "each kind of mark is written as it was read" {
     "hand left",
     "only right",
     "end only",
+    "step",
+    "step left arm",
+    "see 2",
     "3 1/2 in from the fixed sofa left end of the top of the arm",
     "0.5 mm from the front edge of the seat",
   )
@@ -34,6 +37,7 @@ test "a malformed mark says what's wrong" {
   expect parse(each("pair a |", "pair a | b | c", "width = 3 in")) fails :name
   expect parse(each("hand", "hand Left", "hand both", "hand left arm")) fails :hand
   expect parse(each("only", "only LEFT", "only front", "end", "end only left")) fails :passage
+  expect parse(each("see", "see a = b", "step a | b", "step \u{a0}")) fails :step_name
   expect parse("width rail") fails :width
   expect parse(each("width rail = 3", "1/0 in from the left edge of the rail")) fails :length
   expect parse(

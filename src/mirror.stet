@@ -31,7 +31,8 @@ pub fn of_mark(original: Mark, known: Parts) -> Mark {
     :part(name) if known.is_handed(name) => :part(known.opposite(name))
     :part(name) => fail Problem.unpaired(name)
     :hand(side) => :hand(side.opposite())
-    :fixed(_) | :facing(_) | :pair(_, _) | :width(_, _) | :only(_) | :end_only => original
+    :fixed(_) | :facing(_) | :pair(_, _) | :width(_, _) => original
+    :only(_) | :end_only | :step(_) | :see(_) => original
   }
 }
 

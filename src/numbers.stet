@@ -30,7 +30,8 @@ fn is_recalculated(piece: Piece) -> Bool {
     and distance.edge.heading is not :unhanded(_)
 }
 
-// Whether this hand's sheet has the distance, and it would be read as one with an unmarked digit.
+// Whether this hand's sheet has the distance, and it would be read as one with an unmarked digit
+// or a step's number.
 fn follows_number(pieces: [Piece], at: Size, hand: Side?) -> Bool {
   if not pieces[at].is_for(hand) { return false }
 
@@ -41,6 +42,7 @@ fn follows_number(pieces: [Piece], at: Size, hand: Side?) -> Bool {
     text: Str = match piece.content {
       :prose(words) | :mark(:fixed(words) | :part(words)) => words
       :mark(:pair(_, _) | :width(_, _) | :hand(_) | :only(_) | :end_only) => ""
+      :mark(:step(_) | :see(_)) => return can_be_in_number(gap)
       :brace(_) | :mark(:direction(_) | :distance(_) | :facing(_)) => return false
     }
 

@@ -62,7 +62,9 @@ fn expect_refusal_to_match_sheets(gap: [Between]) {
   other = instructions.read(one.mirrored_text())
   is_misread = runs_in(sheet.text(one)) or runs_in(sheet.text(other))
   for hand in [one, other] {
-    expect is_refused(hand.source[declarations.size..].replace("N", "12")) == is_misread
+    for number in ["12", `{step}`, `{step a}, {see a}`] {
+      expect is_refused(hand.source[declarations.size..].replace("N", number)) == is_misread
+    }
   }
 }
 

@@ -6,38 +6,43 @@ import ./fraction { add_up_to }
 import ./instructions { Instructions }
 import ./length { Length }
 import ./mark { Mark }
+import ./steps
 
 pub fn text(marked: Instructions) -> Text {
   claim result.bytes == sheet_of(marked.pieces.chunks_by(piece => piece.place.line), marked)
 
-  var sheet = "", view: View? = none
+  var sheet = "", view: View? = none, step = 0
   lines = marked.pieces.chunks_by(piece => piece.place.line)
   for at, pieces in lines {
     invariant sheet.bytes == sheet_of(lines[..at], marked)
     invariant view == facing_after_lines(lines[..at])
+    invariant step == steps_in_lines(lines[..at], marked)
 
-    sheet.add(line_text(pieces, marked, edit view))
+    sheet.add(line_text(pieces, marked, edit view, edit step))
   }
 
   sheet
 }
 
-fn line_text(pieces: [Piece], marked: Instructions, edit view: View?) -> Text {
-  claim result.bytes == line_of(pieces, marked, old view)
+fn line_text(pieces: [Piece], marked: Instructions, edit view: View?, edit step: Int) -> Text {
+  claim result.bytes == line_of(pieces, marked, old view, old step)
   claim view == facing_after(pieces, old view)
+  claim step == old step + steps.count(pieces, marked.hand)
 
   var line = ""
   for at, piece in pieces {
-    invariant line.bytes == words_of(pieces[..at], marked, old view)
+    invariant line.bytes == words_of(pieces[..at], marked, old view, old step)
     invariant view == facing_after(pieces[..at], old view)
+    invariant step == old step + steps.count(pieces[..at], marked.hand)
 
     if piece.content is :mark(:facing(next)) { view = next }
     if not piece.is_for(marked.hand) { continue }
 
+    if piece.content is :mark(:step(_)) { step += 1 }
     match piece.content {
       :prose(prose) => line.add(prose)
       :brace(brace) => line.push_char(brace)
-      :mark(found) => line.add(as_prose(found, view))
+      :mark(found) => line.add(as_prose(found, view, step, marked.step_numbers))
     }
   }
 
@@ -47,14 +52,17 @@ fn line_text(pieces: [Piece], marked: Instructions, edit view: View?) -> Text {
   if line.starts_with(byte_order_mark) { byte_order_mark } else { "" }
 }
 
-fn as_prose(marked: Mark, view: View?) -> Text {
-  claim result.bytes == wording(marked, view)
+fn as_prose(marked: Mark, view: View?, step: Int, named: Map<Text, Int>) -> Text {
+  claim result.bytes == wording(marked, view, step, named)
 
   match marked {
     :direction(found) => as_seen(found, view)
     :fixed(words) | :part(words) => words
     :distance(distance) => distance.phrase(as_seen(distance.edge, view))
     :facing(next) => "Face {next.description}."
+    :step(_) => "{step}"
+    :see(name) =>
+      "{named.get(name) else panic("instructions.read refuses a reference with no step")}"
     :pair(_, _) | :width(_, _) | :hand(_) | :only(_) | :end_only => ""
   }
 }
@@ -74,11 +82,12 @@ fn as_seen(marked: Direction, view: View?) -> Text {
 spec fn sheet_of(lines: [[Piece]], marked: Instructions) -> [u8] {
   last = lines.last() else return []
   earlier = lines[..lines.size - 1]
-  sheet_of(earlier, marked) + line_of(last, marked, facing_after_lines(earlier))
+  sheet_of(earlier, marked)
+    + line_of(last, marked, facing_after_lines(earlier), steps_in_lines(earlier, marked))
 }
 
-spec fn line_of(pieces: [Piece], marked: Instructions, at_first: View?) -> [u8] {
-  words = words_of(pieces, marked, at_first)
+spec fn line_of(pieces: [Piece], marked: Instructions, at_first: View?, steps_before: Int) -> [u8] {
+  words = words_of(pieces, marked, at_first, steps_before)
   has_silent_mark = any piece in pieces {
     piece.content is :mark(:pair(_, _) | :width(_, _) | :hand(_) | :only(_) | :end_only)
   }
@@ -88,15 +97,21 @@ spec fn line_of(pieces: [Piece], marked: Instructions, at_first: View?) -> [u8] 
   if words.starts_with("\u{feff}") { "\u{feff}".bytes } else { [] }
 }
 
-spec fn words_of(pieces: [Piece], marked: Instructions, at_first: View?) -> [u8] {
+spec fn words_of(
+  pieces: [Piece],
+  marked: Instructions,
+  at_first: View?,
+  steps_before: Int,
+) -> [u8] {
   last = pieces.last() else return []
-  earlier = words_of(pieces[..pieces.size - 1], marked, at_first)
+  earlier = words_of(pieces[..pieces.size - 1], marked, at_first, steps_before)
   if last.only is some(side) and side != marked.hand { return earlier }
 
+  step = steps_before + steps.count(pieces, marked.hand)
   earlier + match last.content {
     :prose(prose) => prose.bytes
     :brace(brace) => "{brace}".bytes
-    :mark(found) => wording(found, facing_after(pieces, at_first))
+    :mark(found) => wording(found, facing_after(pieces, at_first), step, marked.step_numbers)
   }
 }
 
@@ -111,7 +126,11 @@ spec fn facing_after_lines(lines: [[Piece]]) -> View? {
   facing_after(last, facing_after_lines(lines[..lines.size - 1]))
 }
 
-spec fn wording(marked: Mark, view: View?) -> [u8] {
+spec fn steps_in_lines(lines: [[Piece]], marked: Instructions) -> Int {
+  lines.sum(line => steps.count(line, marked.hand))
+}
+
+spec fn wording(marked: Mark, view: View?, step: Int, named: Map<Text, Int>) -> [u8] {
   match marked {
     :direction(found) => word_for(found, view)
     :fixed(words) => words.bytes
@@ -127,6 +146,8 @@ spec fn wording(marked: Mark, view: View?) -> [u8] {
     :facing(:back) => "Face the back of the frame.".bytes
     :facing(:upturned) => "Face the front of the upturned frame.".bytes
     :facing(:upturned_back) => "Face the back of the upturned frame.".bytes
+    :step(_) => decimal(step)
+    :see(name) => if named.get(name) is some(number) { decimal(number) } else { [] }
     :pair(_, _) | :width(_, _) | :hand(_) | :only(_) | :end_only => []
   }
 }
