@@ -13,8 +13,12 @@ table Part | label: Str        | partner: Str            | unit: Str {
 }
 
 const declarations = Part.all
-  .map(part => "\{pair {part.label} | {part.partner}} \{width {part.label} = 70000 {part.unit}}\n")
-  .join("")
+    .map(
+      part => "\{pair {part.label} | {part.partner}} \{width {part.label} = 70000 {part.unit}}\n"
+    )
+    .join("")
+  + `{hand right}`
+  + Part.all.map(part => "\{step {part.label}}").join("")
 
 table Frame  | prefix: Str {
   worker     | ""
@@ -33,6 +37,10 @@ type Item =
   | distance(whole: u16, sixteenths: u8, Frame, Choice, Part)
   | level_distance(whole: u16, Part)
   | facing(is_upturned: Bool)
+  | hand
+  | step
+  | see(Part)
+  | passage(is_left: Bool, Frame, Choice)
 
 data Choice { row: u8, is_left: Bool, capitals: Capitals }
 
@@ -63,6 +71,13 @@ fn Item.text(self) -> Text {
     }
     :level_distance(whole, part) => "\{{whole} mm from the fixed Top edge of the {part.partner}}"
     :facing(is_upturned) => if is_upturned { `{facing upturned back}` } else { `{facing back}` }
+    :hand => `{hand right}`
+    :step => `{step}, `
+    :see(part) => "\{see {part.label}}, "
+    :passage(is_left, frame, choice) => "\n" + words.for_hand(
+      if is_left { "left" } else { "right" },
+      "\{{frame.prefix}{choice.among(words.sides)}}",
+    )
   }
 }
 
