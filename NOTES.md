@@ -59,7 +59,7 @@ None.
   at its opening mark. A mistake that's on both sheets is reported once.
 - The warnings of `print --hand` give places in the file that was read, as `mirror`'s do.
 - Mistakes are reported a kind at a time: malformed marks (the first on each line), misplaced
-  passages and declarations in them, partly marked turns, a missing facing, a passage's facing,
+  passages and declarations in them, a passage's facing, partly marked turns, a missing facing,
   contradictory hands, contradictory pairs and widths, marks that can't be mirrored, steps' names,
   and then numbers that run into distances. `--hand` with no declared hand comes last.
 - Input is UTF-8. Line endings and a byte-order mark are kept. A byte-order mark at the start isn't

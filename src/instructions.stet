@@ -13,6 +13,7 @@ import ./turns
 pub type Instructions {
   pub readonly source: Text,
   pub readonly pieces: List<Piece>,
+  pub readonly unprinted_lines: Set<Int>,
   pub readonly hand: Side?,
   pub readonly known: Parts,
   pub readonly step_numbers: Map<Text, Int>,
@@ -54,15 +55,15 @@ pub fn read(text: Str) -> Instructions {
 
   pieces = document.read(text)
   passages.check(pieces)
-  turns.check(pieces)
+  unprinted_lines = document.unprinted_lines(pieces)
+  turns.check(pieces, unprinted_lines)
   check_facing(pieces)
-  passages.check_facings(pieces)
   hand = declared.hand(pieces)
   known = declared.parts(pieces)
   image = mirror_pieces(pieces, known)
   step_numbers = steps.numbers(pieces, hand)
   numbers.check(pieces, image, hand)
-  Instructions { source: text, pieces, hand, known, step_numbers, image }
+  Instructions { source: text, pieces, unprinted_lines, hand, known, step_numbers, image }
 }
 
 pub fn Instructions.mirrored_text(self) -> Text { @mirrored().source }

@@ -14,6 +14,15 @@ table Problem | message: Str {
 pub fn check(pieces: [Piece]) {
   claim if succeeds { are_not_nested(pieces) }
 
+  if not pieces.any(piece => piece.content is :mark(:only(_) | :end_only)) { return }
+
+  check_layout(pieces)
+  check_facings(pieces)
+}
+
+fn check_layout(pieces: [Piece]) {
+  claim if succeeds { are_not_nested(pieces) }
+
   has_hand = pieces.any(piece => piece.content is :mark(:hand(_)))
   last_end = pieces.last_where(piece => piece.content is :mark(:end_only))
   var reasons = List<Remark>()
@@ -44,7 +53,7 @@ fn problem(piece: Piece, shares_line: Bool, has_hand: Bool, is_closed: Bool) -> 
 }
 
 // The shared steps after a passage are printed for one facing, whether or not the worker read it.
-pub fn check_facings(pieces: [Piece]) {
+fn check_facings(pieces: [Piece]) {
   var latest: View? = none, shared: View? = none, reasons = List<Remark>()
   for piece in pieces {
     match (piece.content, shared) {

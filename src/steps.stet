@@ -9,6 +9,8 @@ type Numbering { hand: Side?, numbers: Map<Text, Int>, repeats: Set<Size> }
 pub fn numbers(pieces: [Piece], hand: Side?) -> Map<Text, Int> {
   claim if succeeds { are_numbered(result, pieces, hand) }
 
+  if not pieces.any(piece => piece.content is :mark(:step(_) | :see(_))) { return Map() }
+
   own = Numbering(pieces, hand)
   other = Numbering(pieces, hand?.opposite())
   var reasons = List<Remark>()

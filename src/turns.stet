@@ -4,17 +4,19 @@ import unicode
 import ./direction { Side }
 import ./document { Piece, Refused, Remark }
 
-pub fn check(pieces: [Piece]) {
-  unprinted = document.unprinted_lines(pieces)
+pub fn check(pieces: [Piece], unprinted_lines: Set<Int>) {
   var reasons = List<Remark>()
   for at, piece in pieces {
     if not is_flipping_turn(piece) { continue }
 
-    hands = Side.all.filter(hand => piece.is_for(hand))
-    if hands.filter_map(hand => unmarked_start(pieces[..at], hand, unprinted)) is [start, ..] {
+    for hand in Side.all {
+      if not piece.is_for(hand) { continue }
+
+      start = unmarked_start(pieces[..at], hand, unprinted_lines) else continue
       message = "this turn is only partly marked; mark all of it, as in \{counterclockwise}, "
         + "or if \"{start}\" is another word, write \{fixed {start}} and a space"
       reasons.push(Remark { place: piece.place, message })
+      break
     }
   }
 
@@ -30,11 +32,11 @@ fn is_flipping_turn(piece: Piece) -> Bool {
 
 // The letters that end this hand's sheet so far, if a turn that came next would be read as one word
 // with them. It looks back over line breaks, since text is often wrapped at a hyphen or a syllable.
-fn unmarked_start(earlier: [Piece], hand: Side, unprinted: Set<Int>) -> Text? {
+fn unmarked_start(earlier: [Piece], hand: Side, unprinted_lines: Set<Int>) -> Text? {
   var word = ""
   var next: Char? = none  // the first of the spaces and hyphens that have just been passed
   for piece in reverse earlier {
-    if not piece.is_for(hand) or unprinted.has(piece.place.line) { continue }
+    if not piece.is_for(hand) or unprinted_lines.has(piece.place.line) { continue }
 
     var text: Str = match piece.content {
       :prose(words) | :mark(:fixed(words)) => words

@@ -1,7 +1,8 @@
 import ./words { Capitals }
 
 fn is_refused(text: Str) -> Bool {
-  check(document.read(text)) catch _ { return true }
+  pieces = document.read(text)
+  check(pieces, document.unprinted_lines(pieces)) catch _ { return true }
   false
 }
 

@@ -101,10 +101,9 @@ fn longest_at_each_start(found: [Finding]) -> List<Finding> {
 // What's searched of a hand's sheet, or with no hand, of what both share. What isn't printed turns
 // to spaces, so that the lines around it meet and every character keeps its position.
 fn searched_sheet(original: Instructions, hand: Side?) -> List<Char> {
-  unprinted = document.unprinted_lines(original.pieces)
   original.pieces.flat_map(piece => {
     text = searched_text(piece, original.known)
-    is_printed = piece.is_for(hand) and not unprinted.has(piece.place.line)
+    is_printed = piece.is_for(hand) and not original.unprinted_lines.has(piece.place.line)
     if is_printed { text } else { List.filled(text.size, ' ') }
   })
 }
