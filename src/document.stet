@@ -1,5 +1,5 @@
 // Splits marked text into prose and marks, and puts it back together byte for byte.
-import ./direction { Side }
+import ./direction { Side, View }
 import ./mark { Mark }
 
 pub const byte_order_mark = "\u{feff}"
@@ -59,6 +59,12 @@ pub spec fn open_passage(pieces: [Piece]) -> Side? {
   last = pieces.last() else return none
   if last.content is :mark(:only(side)) { return side }
   if last.content is :mark(:end_only) { none } else { open_passage(pieces[..pieces.size - 1]) }
+}
+
+pub spec fn facing_after(pieces: [Piece], at_first: View?) -> View? {
+  last = pieces.last() else return at_first
+  if last.content is :mark(:facing(view)) { return view }
+  facing_after(pieces[..pieces.size - 1], at_first)
 }
 
 // Fails with the first mistake on every line that has one.

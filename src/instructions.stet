@@ -20,7 +20,8 @@ pub type Instructions {
   pub readonly image: List<Piece>,
 }
   claim document.source_of(@pieces) == @source.bytes
-  claim document.know_their_passages(@pieces) and passages.are_not_nested(@pieces)
+  claim document.know_their_passages(@pieces)
+  claim passages.are_not_nested(@pieces) and passages.end_as_they_began(@pieces)
   claim declared.is_the_hand(@hand, @pieces)
   claim declared.describes(@known, @pieces)
   claim says_facing_first(@pieces)

@@ -1,6 +1,6 @@
 // Refuses passages that are misplaced, or that the shared steps around them couldn't rely on.
-import ./direction { View }
-import ./document { Piece, Refused, Remark }
+import ./direction { Side, View }
+import ./document { Piece, Refused, Remark, facing_after, open_passage }
 
 table Problem | message: Str {
   shared_line | "put this mark on a line of its own"
@@ -12,7 +12,7 @@ table Problem | message: Str {
 }
 
 pub fn check(pieces: [Piece]) {
-  claim if succeeds { are_not_nested(pieces) }
+  claim if succeeds { are_not_nested(pieces) and end_as_they_began(pieces) }
 
   if not pieces.any(piece => piece.content is :mark(:only(_) | :end_only)) { return }
 
@@ -26,9 +26,15 @@ fn check_layout(pieces: [Piece]) {
   has_hand = pieces.any(piece => piece.content is :mark(:hand(_)))
   last_end = pieces.last_where(piece => piece.content is :mark(:end_only))
   var reasons = List<Remark>()
-  for line in pieces.chunks_by(piece => piece.place.line) {
+  lines = pieces.chunks_by(piece => piece.place.line)
+  for done, line in lines {
+    invariant if reasons.is_empty() { are_not_nested(lines[..done].flat_map(each => each)) }
+
     is_shared = line.count(piece => not (piece.content is :prose(prose) and prose.is_blank())) > 1
-    for piece in line {
+    spec was_sound = reasons.is_empty()
+    for at, piece in line {
+      invariant if reasons.is_empty() { was_sound and are_not_nested(line[..at]) }
+
       is_closed = last_end is some(end) and piece.place.is_before(end.place)
       found = problem(piece, is_shared, has_hand, is_closed) else continue
       reasons.push(Remark { place: piece.place, message: found.message })
@@ -54,8 +60,19 @@ fn problem(piece: Piece, shares_line: Bool, has_hand: Bool, is_closed: Bool) -> 
 
 // The shared steps after a passage are printed for one facing, whether or not the worker read it.
 fn check_facings(pieces: [Piece]) {
+  claim if succeeds { end_as_they_began(pieces) }
+
   var latest: View? = none, shared: View? = none, reasons = List<Remark>()
-  for piece in pieces {
+  for at, piece in pieces {
+    invariant shared == facing_for(pieces[..at], none)
+    invariant if reasons.is_empty() {
+      latest == facing_after(pieces[..at], none) and (shared is not none or latest is none)
+    }
+
+    invariant if reasons.is_empty() {
+      every i in 0..at { ends_as_it_began(pieces, i) }
+    }
+
     match (piece.content, shared) {
       (:mark(:facing(view)), _) if piece.only is none => {
         latest = view
@@ -82,5 +99,40 @@ fn check_facings(pieces: [Piece]) {
 pub spec fn are_not_nested(pieces: [Piece]) -> Bool {
   every piece in pieces {
     if piece.content is :mark(:only(_)) { piece.only is none }
+  }
+}
+
+pub spec fn end_as_they_began(pieces: [Piece]) -> Bool {
+  every at in 0..pieces.size { ends_as_it_began(pieces, at) }
+}
+
+spec fn ends_as_it_began(pieces: [Piece], at: Int) -> Bool {
+  if 0 <= at < pieces.size and pieces[at].content is :mark(:end_only) {
+    facing_after(pieces[..at], none) == facing_for(pieces[..at], none)
+  }
+}
+
+// The latest facing on this hand's sheet, or with no hand, the latest that both sheets have.
+pub spec fn facing_for(pieces: [Piece], hand: Side?) -> View? {
+  last = pieces.last() else return none
+  if last.is_for(hand) and last.content is :mark(:facing(view)) { return view }
+  facing_for(pieces[..pieces.size - 1], hand)
+}
+
+// Outside the other hand's passages, a worker has last read the latest facing in the whole text.
+pub proof fn facings_agree(pieces: [Piece], at: Size, hand: Side?) {
+  require document.know_their_passages(pieces), are_not_nested(pieces), end_as_they_began(pieces)
+  require at <= pieces.size
+  decreases at
+  claim facing_for(pieces[..at], hand)
+    == if open_passage(pieces[..at]) is some(side) and side != hand {
+      facing_for(pieces[..at], none)
+    } else {
+      facing_after(pieces[..at], none)
+    }
+
+  if at > 0 {
+    facings_agree(pieces, at - 1, hand)
+    facings_agree(pieces, at - 1, none)
   }
 }

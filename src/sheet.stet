@@ -1,11 +1,12 @@
 // The sheet that a worker reads: prose with no marks, and every side as the worker sees it.
 import ./declared
 import ./direction { Direction, Side, View, Word }
-import ./document { Piece, byte_order_mark }
+import ./document { Piece, byte_order_mark, facing_after }
 import ./fraction { add_up_to }
 import ./instructions { Instructions }
 import ./length { Length }
 import ./mark { Mark }
+import ./passages
 import ./steps
 
 pub fn text(marked: Instructions) -> Text {
@@ -115,12 +116,6 @@ spec fn words_of(
   }
 }
 
-spec fn facing_after(pieces: [Piece], at_first: View?) -> View? {
-  last = pieces.last() else return at_first
-  if last.content is :mark(:facing(view)) { return view }
-  facing_after(pieces[..pieces.size - 1], at_first)
-}
-
 spec fn facing_after_lines(lines: [[Piece]]) -> View? {
   last = lines.last() else return none
   facing_after(last, facing_after_lines(lines[..lines.size - 1]))
@@ -146,10 +141,14 @@ spec fn wording(marked: Mark, view: View?, step: Int, named: Map<Text, Int>) -> 
     :facing(:back) => "Face the back of the frame.".bytes
     :facing(:upturned) => "Face the front of the upturned frame.".bytes
     :facing(:upturned_back) => "Face the back of the upturned frame.".bytes
-    :step(_) => decimal(step)
-    :see(name) => if named.get(name) is some(number) { decimal(number) } else { [] }
+    :step(_) => numeral(step)
+    :see(name) => if named.get(name) is some(number) { numeral(number) } else { [] }
     :pair(_, _) | :width(_, _) | :hand(_) | :only(_) | :end_only => []
   }
+}
+
+spec fn numeral(number: Int) -> [u8] {
+  if number < 0 { "-".bytes + decimal(-number) } else { decimal(number) }
 }
 
 spec fn word_for(marked: Direction, view: View?) -> [u8] {
@@ -209,6 +208,36 @@ pub proof fn only_fixed_directions_agree(marked: Instructions, at: Size) {
   }
 
   both_face_alike(marked, at)
+}
+
+// A sheet's sides are worked out for the latest facing in the text. No worker is misled by that,
+// since it's also the latest on their own sheet.
+pub proof fn worker_has_read_the_facing(marked: Instructions, at: Size) {
+  require at < marked.pieces.size, marked.pieces[at].is_for(marked.hand)
+  claim facing_after(marked.pieces[..at], none)
+    == passages.facing_for(marked.pieces[..at], marked.hand)
+
+  passages.facings_agree(marked.pieces, at, marked.hand)
+}
+
+// The sheet is written a line at a time, but its facings and its steps run on from line to line. So
+// a step is printed with the number that `steps.are_numbered` gives the references to it.
+pub proof fn lines_run_on(lines: [[Piece]], start: [Piece], marked: Instructions) {
+  decreases lines.size
+  claim steps_in_lines(lines, marked) + steps.count(start, marked.hand)
+    == steps.count(lines.flat_map(line => line) + start, marked.hand)
+  claim facing_after(start, facing_after_lines(lines))
+    == facing_after(lines.flat_map(line => line) + start, none)
+
+  facing_runs_on(lines.flat_map(line => line), start)
+  if lines.last() is some(last) { lines_run_on(lines[..lines.size - 1], last, marked) }
+}
+
+proof fn facing_runs_on(earlier: [Piece], later: [Piece]) {
+  decreases later.size
+  claim facing_after(earlier + later, none) == facing_after(later, facing_after(earlier, none))
+
+  if not later.is_empty() { facing_runs_on(earlier, later[..later.size - 1]) }
 }
 
 proof fn both_face_alike(marked: Instructions, at: Size) {

@@ -15,6 +15,10 @@ pub fn numbers(pieces: [Piece], hand: Side?) -> Map<Text, Int> {
   other = Numbering(pieces, hand?.opposite())
   var reasons = List<Remark>()
   for at, piece in pieces {
+    invariant if reasons.is_empty() {
+      every i in 0..at { not own.is_wrong(pieces[i], i) }
+    }
+
     :mark(:step(some(name)) | :see(name)) = piece.content else continue
     hand_at_fault = match (own.is_wrong(piece, at), other.is_wrong(piece, at)) {
       (false, false) => continue
@@ -31,8 +35,20 @@ pub fn numbers(pieces: [Piece], hand: Side?) -> Map<Text, Int> {
 }
 
 fn Numbering.new(pieces: [Piece], hand: Side?) -> Numbering {
+  claim result.hand == hand
+  claim every name, _ in result.numbers { has_step(pieces, hand, name) }
+  claim every at, piece in pieces {
+    if piece.is_for(hand)
+        and piece.content is :mark(:step(some(name)))
+        and not result.repeats.has(at) {
+      result.numbers.get(name) is some(found) and found == count(pieces[..at + 1], hand)
+    }
+  }
+
   var named = Map<Text, Int>(), repeats = Set<Size>(), number = 0
   for at, piece in pieces {
+    invariant number == count(pieces[..at], hand)
+
     :mark(:step(label)) = piece.content else continue
     if not piece.is_for(hand) { continue }
 
@@ -45,8 +61,11 @@ fn Numbering.new(pieces: [Piece], hand: Side?) -> Numbering {
 }
 
 fn Numbering.is_wrong(self, piece: Piece, at: Size) -> Bool {
-  :mark(:see(name)) = piece.content else return @repeats.has(at)
-  piece.is_for(@hand) and not @numbers.has(name)
+  match piece.content {
+    :mark(:step(some(_))) => @repeats.has(at)
+    :mark(:see(name)) => piece.is_for(@hand) and not @numbers.has(name)
+    else => false
+  }
 }
 
 // With no hand, the mistake is on both sheets.

@@ -69,13 +69,22 @@ pub fn find(original: Instructions) -> List<Finding> {
   var found = if original.pieces.all(piece => piece.only is none) {
     search(shared, original.known)
   } else {
-    left = search(searched_sheet(original, :left), original.known)
-    right = search(searched_sheet(original, :right), original.known)
-    longest_at_each_start((left + right).filter(finding => finding.is_partly_in(shared)))
+    left = search_shared(searched_sheet(original, :left), shared, original.known)
+    right = search_shared(searched_sheet(original, :right), shared, original.known)
+    longest_at_each_start(left + right)
   }
 
   found.sort_by(finding => (finding.start, Int(finding.kind)))
   found
+}
+
+// What's found in a sheet's text, unless it's all inside passages.
+fn search_shared(text: [Char], shared: [Char], known: Parts) -> List<Finding> {
+  claim lists_shared(result, text, shared)
+
+  search(text, known).filter(
+    finding => shared[finding.start..finding.start + finding.words.size].any(c => not c.is_space())
+  )
 }
 
 fn search(text: [Char], known: Parts) -> List<Finding> {
@@ -84,13 +93,18 @@ fn search(text: [Char], known: Parts) -> List<Finding> {
   direction_words(text) + abbreviated_directions(text) + handed_parts(text, known)
 }
 
-fn Finding.is_partly_in(self, text: [Char]) -> Bool {
-  text[@start..@start + @words.size].any(c => not c.is_space())
-}
-
 fn longest_at_each_start(found: [Finding]) -> List<Finding> {
+  claim every finding in found {
+    any kept in result { takes_in(kept, finding) }
+  }
+
   var longest = Map<(Int, Kind), Finding>()
-  for finding in found {
+  for at, finding in found {
+    invariant every key, kept in longest { key == (kept.start, kept.kind) }
+    invariant every earlier in found[..at] {
+      longest.get((earlier.start, earlier.kind)) is some(kept) and takes_in(kept, earlier)
+    }
+
     edit kept = longest.get_or_insert((finding.start, finding.kind), finding)
     if kept.words.size < finding.words.size { kept = finding }
   }
@@ -368,8 +382,10 @@ const knows_abbreviations: Bool = promised_abbreviations.all(
 // Each direction word or abbreviation on this hand's sheet is inside a finding, unless it's in a
 // passage.
 spec fn lists_every_direction(found: [Finding], original: Instructions, hand: Side) -> Bool {
-  text = searched_sheet(original, hand)
-  shared = searched_sheet(original, none)
+  lists_shared(found, searched_sheet(original, hand), searched_sheet(original, none))
+}
+
+spec fn lists_shared(found: [Finding], text: [Char], shared: [Char]) -> Bool {
   every start in 0..min(text.size, shared.size) {
     every end in start + 1..=text.size {
       if not shared[start].is_space()
@@ -419,6 +435,12 @@ spec fn stands_alone(text: [Char], start: Int, end: Int) -> Bool {
 }
 
 spec fn is_promised(word: [Char]) -> Bool { promised.has(word.map(c => c.lower_ascii())) }
+
+spec fn takes_in(longer: Finding, finding: Finding) -> Bool {
+  longer.start == finding.start
+    and longer.kind == finding.kind
+    and longer.words.size >= finding.words.size
+}
 
 spec fn covers(finding: Finding, start: Int, end: Int) -> Bool {
   finding.kind == :direction
