@@ -105,14 +105,29 @@ pub fn write(pieces: [Piece]) -> Text {
 // The numbers of the lines that are on neither sheet, since they only declare things, or open or
 // close a passage.
 pub fn unprinted_lines(pieces: [Piece]) -> Set<Int> {
+  claim hide_no_words(result, pieces)
+
   var numbers = Set<Int>()
-  for line in pieces.chunks_by(piece => piece.place.line) {
-    if line.all(is_printed_blank) and line.any(piece => piece.is_silent()) {
-      numbers.add(line[0].place.line)
+  for piece in pieces {
+    if piece.is_silent() { numbers.add(piece.place.line) }
+  }
+
+  for piece in pieces {
+    if numbers.has(piece.place.line) and not is_printed_blank(piece) {
+      _ = numbers.swap_remove(piece.place.line)
     }
   }
 
   numbers
+}
+
+pub spec fn hide_no_words(lines: Set<Int>, pieces: [Piece]) -> Bool {
+  every piece in pieces {
+    if lines.has(piece.place.line) {
+      piece.content is not :mark(:distance(_))
+        and if piece.content is :prose(prose) { prose.is_blank() }
+    }
+  }
 }
 
 fn is_printed_blank(piece: Piece) -> Bool {

@@ -21,7 +21,8 @@ pub type Instructions {
 }
   claim document.source_of(@pieces) == @source.bytes
   claim document.know_their_passages(@pieces)
-  claim passages.are_not_nested(@pieces) and passages.end_as_they_began(@pieces)
+  claim passages.nest_nothing(@pieces) and passages.end_as_they_began(@pieces)
+  claim document.hide_no_words(@unprinted_lines, @pieces)
   claim declared.is_the_hand(@hand, @pieces)
   claim declared.describes(@known, @pieces)
   claim says_facing_first(@pieces)
@@ -74,6 +75,7 @@ pub fn Instructions.mirrored(self) -> Instructions {
   claim result.source.bytes == document.source_of(@image)
 
   // These hold only because they're checked below.
+  claim result.hand == @hand?.opposite()
   claim have_same_contents(result.pieces, @image)
   claim document.source_of(result.image) == @source.bytes
 
@@ -89,7 +91,20 @@ pub fn Instructions.mirrored(self) -> Instructions {
     panic("mirroring twice doesn't restore the instructions")
   }
 
+  proof hand_flips(self, reread)
   reread
+}
+
+proof fn hand_flips(original: Instructions, reread: Instructions) {
+  require have_same_contents(reread.pieces, original.image)
+  claim reread.hand == original.hand?.opposite()
+
+  prove every at in 0..original.pieces.size {
+    (original.pieces[at].content == :mark(:hand(:left)))
+        == (reread.pieces[at].content == :mark(:hand(:right)))
+      and (original.pieces[at].content == :mark(:hand(:right)))
+        == (reread.pieces[at].content == :mark(:hand(:left)))
+  }
 }
 
 // Places are left out, since a mark moves when the one before it changes its length.

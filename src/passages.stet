@@ -12,28 +12,30 @@ table Problem | message: Str {
 }
 
 pub fn check(pieces: [Piece]) {
-  claim if succeeds { are_not_nested(pieces) and end_as_they_began(pieces) }
+  claim if succeeds { nest_nothing(pieces) and end_as_they_began(pieces) }
 
-  if not pieces.any(piece => piece.content is :mark(:only(_) | :end_only)) { return }
+  has_passage =
+    pieces.any(piece => piece.only is not none or piece.content is :mark(:only(_) | :end_only))
+  if not has_passage { return }
 
   check_layout(pieces)
   check_facings(pieces)
 }
 
 fn check_layout(pieces: [Piece]) {
-  claim if succeeds { are_not_nested(pieces) }
+  claim if succeeds { nest_nothing(pieces) }
 
   has_hand = pieces.any(piece => piece.content is :mark(:hand(_)))
   last_end = pieces.last_where(piece => piece.content is :mark(:end_only))
   var reasons = List<Remark>()
   lines = pieces.chunks_by(piece => piece.place.line)
   for done, line in lines {
-    invariant if reasons.is_empty() { are_not_nested(lines[..done].flat_map(each => each)) }
+    invariant if reasons.is_empty() { nest_nothing(lines[..done].flat_map(each => each)) }
 
     is_shared = line.count(piece => not (piece.content is :prose(prose) and prose.is_blank())) > 1
     spec was_sound = reasons.is_empty()
     for at, piece in line {
-      invariant if reasons.is_empty() { was_sound and are_not_nested(line[..at]) }
+      invariant if reasons.is_empty() { was_sound and nest_nothing(line[..at]) }
 
       is_closed = last_end is some(end) and piece.place.is_before(end.place)
       found = problem(piece, is_shared, has_hand, is_closed) else continue
@@ -96,9 +98,12 @@ fn check_facings(pieces: [Piece]) {
   if not reasons.is_empty() { fail Refused { reasons } }
 }
 
-pub spec fn are_not_nested(pieces: [Piece]) -> Bool {
+// No passage has another inside it, or a declaration.
+pub spec fn nest_nothing(pieces: [Piece]) -> Bool {
   every piece in pieces {
-    if piece.content is :mark(:only(_)) { piece.only is none }
+    if piece.content is :mark(:only(_) | :hand(_) | :pair(_, _) | :width(_, _)) {
+      piece.only is none
+    }
   }
 }
 
@@ -121,7 +126,7 @@ pub spec fn facing_for(pieces: [Piece], hand: Side?) -> View? {
 
 // Outside the other hand's passages, a worker has last read the latest facing in the whole text.
 pub proof fn facings_agree(pieces: [Piece], at: Size, hand: Side?) {
-  require document.know_their_passages(pieces), are_not_nested(pieces), end_as_they_began(pieces)
+  require document.know_their_passages(pieces), nest_nothing(pieces), end_as_they_began(pieces)
   require at <= pieces.size
   decreases at
   claim facing_for(pieces[..at], hand)

@@ -115,11 +115,23 @@ fn longest_at_each_start(found: [Finding]) -> List<Finding> {
 // What's searched of a hand's sheet, or with no hand, of what both share. What isn't printed turns
 // to spaces, so that the lines around it meet and every character keeps its position.
 fn searched_sheet(original: Instructions, hand: Side?) -> List<Char> {
-  original.pieces.flat_map(piece => {
-    text = searched_text(piece, original.known)
-    is_printed = piece.is_for(hand) and not original.unprinted_lines.has(piece.place.line)
-    if is_printed { text } else { List.filled(text.size, ' ') }
-  })
+  original.pieces.flat_map(piece => searched_or_spaces(piece, original, hand))
+}
+
+fn searched_or_spaces(piece: Piece, original: Instructions, hand: Side?) -> List<Char> {
+  claim result.size == searched_text(piece, original.known).size
+
+  // No shared words are passed over.
+  claim if original.pieces.has(piece)
+      and piece.only is none
+      and (piece.content is :mark(:distance(_))
+        or (piece.content is :prose(prose) and not prose.is_blank())) {
+    result == searched_text(piece, original.known)
+  }
+
+  text = searched_text(piece, original.known)
+  is_printed = piece.is_for(hand) and not original.unprinted_lines.has(piece.place.line)
+  if is_printed { text } else { List.filled(text.size, ' ') }
 }
 
 // The piece as it's written, with what's marked blanked out.
