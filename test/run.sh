@@ -15,3 +15,22 @@ cat right.txt | "$PROGRAM" mirror - | cmp - left.txt
 "$PROGRAM" check right.txt
 "$PROGRAM" print right.txt > sheet.txt
 test "$(tail -n 1 sheet.txt)" = '50000. Fit RA left, 60 1/8 in from the left end of the RA.'
+
+# Each sheet numbers its own steps, however many passages and references there are.
+{
+  echo '{hand left}'
+  seq 20000 | sed 's|.*|{step s&}. See {see p&}.\
+{only left}\
+{step p&}. Pin.\
+{end only}\
+{only right}\
+{step}. Power.\
+{step p&}. Hook.\
+{end only}|'
+} > steps.txt
+
+"$PROGRAM" check steps.txt
+"$PROGRAM" print steps.txt --hand left > sheet.txt
+test "$(tail -n 2 sheet.txt | tr '\n' ' ')" = '39999. See 40000. 40000. Pin. '
+"$PROGRAM" print steps.txt --hand right > sheet.txt
+test "$(tail -n 3 sheet.txt | tr '\n' ' ')" = '59998. See 60000. 59999. Power. 60000. Hook. '
