@@ -49,8 +49,7 @@ None.
 - What comes between a number and a distance is judged as it's printed, on both hands' sheets. So a
   declaration or an invisible character doesn't part them, and `{fixed -}` is a hyphen.
 - A metric length with no exact decimal is written as a fraction, as in `3 1/3 mm`.
-- A line that only declares things isn't printed, so a turn or a name is joined across it. A
-  declaration that shares its line with printed text parts them, as any other mark does.
+- A declaration that shares its line with printed text parts a turn or a name, as any other mark does.
 - A direction or a name that's wrapped into or out of a passage is listed whole, where it starts.
 - What starts at one place on both sheets is listed once, as it reads where it reaches further.
 - A distance from a fixed edge is refused after a number even in a passage, where it isn't

@@ -2,6 +2,7 @@
 
 Rewrites marked assembly instructions for the mirror-image product. It flips sides and turns, swaps
 paired parts, recalculates distances from fixed edges, and lists direction words that nobody marked.
+One file can hold both hands' sheets, with steps that only one of them has.
 
     stet build -o tmp/opposite-hand
     export PATH="$PWD/tmp:$PATH"
@@ -9,6 +10,7 @@ paired parts, recalculates distances from fixed edges, and lists direction words
     opposite-hand check examples/left-arm.txt                         # list what nobody marked
     opposite-hand mirror examples/left-arm.txt -o tmp/right-arm.txt   # the other hand, still marked
     opposite-hand print tmp/right-arm.txt                             # the worker's sheet, unmarked
+    opposite-hand print examples/left-arm.txt --hand right            # that sheet, in one go
 
 On a front rail that's 72 1/2 in wide, `mirror` turns the first two lines into the last two:
 
@@ -37,9 +39,38 @@ or `check` lists anything, and 2 for a wrong command line or a file that can't b
 | `{3 in from the left edge of the rail}` | a distance whose edge changes with the hand | 3 in from the right |
 | `{3 in from the fixed left edge of the rail}` | a distance that's always taken from that edge | 69 in from the left |
 | `{3 in from the top edge of the rail}` | a distance that doesn't run left to right | stays |
+| `{hand left}` | declares which hand the file is written for | flips |
+| `{only right}`, `{end only}` | open and close a passage for that hand's sheet alone | stay, with all between them |
+| `{step}`, `{step glue}` | the next step's number, and a name for that step | stay |
+| `{see glue}` | the number of the step with that name | stays |
 
 A mark stays on one line. Write `{{` and `}}` for braces. Each mark has one spelling, so that it can
 be restored, and any other is refused with the one to use.
+
+**The hand.** It holds for the whole file, and may be repeated but not contradicted. `print --hand left`
+or `--hand right` writes that hand's sheet, and is refused if the file declares no hand. For the
+file's own hand it's plain `print`. For the other it's `mirror`, with its warnings, and then `print`.
+Whichever sheet you ask for, a mistake on either refuses the file in all three commands.
+
+**Passages.** The lines of a passage are printed on one hand's sheet alone.
+
+    {hand left}
+    {step arm}. Stand the arm up.
+    {only right}
+    {step}. Fit the power supply, with its cord to the left.
+    {end only}
+    {step}. Tighten the screws from step {see arm}.
+
+Write a passage just as its worker will read it, whichever hand the file is for. `mirror` copies it
+unchanged, marks and all, and nothing in it is listed. Its marks are otherwise checked and printed as
+usual. `{only …}` and `{end only}` each stand alone on a line, which isn't printed. A passage needs
+the file to declare its hand, and can't hold another passage, or declare a hand, a pair or a width.
+It may change the facing if one came before it, but has to end with the facing that it began with.
+
+**Steps.** `{step}` counts from 1 on each sheet, and prints no full stop. `{see glue}` may come before
+or after `{step glue}`, but every sheet that has the reference needs the step. A name may be used once
+on each sheet, so a left passage and a right one can share it. Names are spelled and compared like
+parts' names, and are never printed, mirrored or listed. These marks need no declared hand.
 
 **Directions.** These flip: left and right, alone or with -hand, most, ward or wards after them,
 clockwise and counterclockwise, CW and CCW, LH and RH, LHS and RHS, LAF and RAF, LHF and RHF, and
@@ -73,12 +104,13 @@ the sofa's included, is refused if it comes after an unmarked digit from 0 to 9,
 them, or only spaces, hyphens and line breaks, or just one `.`, `,` or `/` and no space. Put the whole
 number inside the mark, or part them with a word or a comma and a space. So `hole 2 {3 in …}` and
 `12.{5 mm …}` are refused, while `hole 2, {3 in …}` and `2. {3 in …}` are accepted. A marked digit
-doesn't count, so it's up to you to put a comma in `{part LA-100}, {3 in …}`.
+doesn't count, so it's up to you to put a comma in `{part LA-100}, {3 in …}`. But a step's number
+does, so `{step} {3 in …}` is refused and `{step}. {3 in …}` isn't.
 
 **What's listed.** Any word above that flips, the other spellings below, and the name of a paired
-part, if they're outside a mark. They're also listed in the name of a measured part that has no pair,
-such as the `LA-100 cleat`. Mark a word as `fixed` to take it off the list, or give the measured part
-a pair. Numbers outside marks aren't listed or changed.
+part, if they're outside marks and passages. They're also listed in the name of a measured part that
+has no pair, such as the `LA-100 cleat`. Mark a word as `fixed` to take it off the list, or give the
+measured part a pair. Numbers outside marks aren't listed or changed.
 
 The other spellings can't be marked to flip. They're anticlockwise, ACW, lefthand, righthand,
 lefthanded, righthanded, lefty, righty, leftside, rightside, L/H, R/H, L.H., R.H., C.W. and C.C.W.
@@ -94,6 +126,10 @@ A spelled-out turn or a part's name is listed whole, whatever spaces, hyphens or
 it, as in "counter-clockwise", "clock wise" or "LA 100". If a mark splits a word, only the parts
 that are direction words are listed.
 
+**Lines that meet.** A number before a distance, a partly marked turn, and a wrapped direction or name
+are each judged on both sheets. There, lines meet once the unprinted ones are gone: the other hand's
+passages, the lines that open and close a passage, and those that only declare things.
+
 ## What's proved, checked and tested
 
 The proofs start from the prose and marks that were read, and cover the runs that finish. That the
@@ -103,29 +139,41 @@ reader takes each mark for the right kind, and accepts every well-written one, i
 - Reading loses nothing: the prose and marks, spelled out again, are the input byte for byte.
 - A part's partner is the one that the writer declared, and its width is the one declared for it or
   its partner. A later declaration never changes an earlier one. Declarations are refused as
-  contradictory only if they are, or if they give one width in two units.
+  contradictory only if they are, or if they give one width in two units. The file's hand is the one
+  that it declares, and a file that declares both is refused.
 - Mirroring a mark twice restores it, and a mirrored mark can always be mirrored again.
-- Fixed marks, facings, declarations and unmarked prose come out unchanged and in order.
-- Every other side and turn becomes its opposite, and a paired part becomes its partner. Which words
-  are opposites, and how they're spelled, is only tested, against a list of them all.
-- A distance from a fixed left or right edge and its mirror image add up to exactly the declared
-  width. One whose edge flips keeps its number. Neither is longer than the width. A distance from
-  the top, the front or the like isn't compared with anything.
+- Passages, fixed marks, facings, pairs, widths, steps, references and unmarked prose come out
+  unchanged and in order.
+- Every other side and turn becomes its opposite, as does the hand, and a paired part becomes its
+  partner. Which words are opposites, and how they're spelled, is only tested, against a list of them
+  all.
+- Outside a passage, a distance from a fixed left or right edge and its mirror image add up to exactly
+  the declared width, and one whose edge flips keeps its number. In a passage or not, neither is
+  longer than the width. A distance from the top, the front or the like isn't compared with anything.
 - A distance on a part with no known width is refused, and so is a side of the sofa before any facing.
 - A length is written exactly, with its own unit.
-- The sheet has the prose and each mark's words in order, with each side of the sofa as the hand that
-  it's on for the latest facing. It drops only declarations, and the lines that they leave blank.
-- On the two hands' sheets, a side or a turn is the same only if it's fixed. Two distances from the
+- A sheet has the prose and each mark's words in order, for the shared text and its own hand's
+  passages, and nothing from the other hand's. Besides those it drops only declarations, the marks
+  that open and close passages, and the lines that these leave blank.
+- Each side of the sofa is printed as the hand that it's on for the latest facing on that sheet.
+- A sheet's steps run 1, 2, 3 with no gap. Every reference on it gives the number of the step on that
+  sheet that has its name.
+- In what the two sheets share, a side or a turn is the same only if it's fixed. Two distances from the
   same one of the worker's hands add up to the width, and two from opposite hands are equal.
 - Every unmarked direction word under "What's listed" is found, whatever its capitals, if it's in one
-  piece. `check` passes only if nothing is found. Printing the list is only tested.
+  piece and outside a passage. `check` passes only if nothing is found. Printing the list is only
+  tested.
 - No output is written unless the instructions were read without a refusal. What `mirror` and `print`
-  hand over to be written is the mirror image, or the sheet, of the text that they read.
+  hand over to be written is the mirror image, or the sheet, of the text that they read. With
+  `--hand` for the other hand, it's the sheet of the mirror image.
 
-**Checked on every run of `mirror`,** which stops without writing if either fails: its output reads
-back as the mirrored marks, and mirroring that output gives back the input byte for byte.
+**Checked on every run of `mirror`, and of `print` for the other hand,** which stop without writing if
+either fails: the mirrored text is accepted and reads back as the mirrored marks, and mirroring it
+gives back the input byte for byte.
 
-**Only tested:** refusing a partly marked turn, a distance inside `{fixed …}` or a number that runs
-into a distance, finding a direction that has spaces, hyphens or line breaks in it, finding paired
-parts, that nothing else is listed, counting lines and columns, the messages, and reading and writing
-the files. That includes that `-o` writes all or nothing, and never replaces the input.
+**Only tested:** refusing a partly marked turn, a distance inside `{fixed …}`, a number that runs
+into a distance, a passage's mark that's unmatched or shares its line, a passage with no declared hand,
+or a mistake on the sheet that wasn't asked for. So are accepting every sound passage and step name,
+finding a direction that has spaces, hyphens or line breaks in it, finding paired parts, that nothing
+else is listed, counting lines and columns, the messages, and reading and writing the files. That
+includes that `-o` writes all or nothing, and never replaces the input.

@@ -1,3 +1,4 @@
+{hand left}
 {pair LA-100 | RA-100}
 {width LA-100 = 9 1/4 in}
 {width front rail = 72 1/2 in}
@@ -5,15 +6,19 @@
 {Left}-arm sectional frame ({LAF})
 
 {facing front}
-1. Stand arm {part LA-100} at your {left}, with its staples {up}.
-2. Drill {12 3/8 in from the fixed left end of the front rail}.
-3. Glue a block {3 in from the right end of the front rail}.
-4. Screw the cleat {1 1/16 in from the fixed left edge of the LA-100}.
+{step arm}. Stand arm {part LA-100} at your {left}, with its staples {up}.
+{step}. Drill {12 3/8 in from the fixed left end of the front rail}.
+{step}. Glue a block {3 in from the right end of the front rail}.
+{step}. Screw the cleat {1 1/16 in from the fixed left edge of the LA-100}.
+{only right}
+{step}. Fit the power supply inside RA-100, with its cord to the left.
+{end only}
 
 {facing back}
-5. Fit the connector {120 mm from the fixed sofa right end of the back rail}.
-6. Swing its hook {counterclockwise}, and tighten its screw {fixed clockwise}.
+{step connector}. Fit the connector {120 mm from the fixed sofa right end of the back rail}.
+{step}. Swing its hook {counterclockwise}, and tighten its screw {fixed clockwise}.
 
 {facing upturned}
-7. Brace the {sofa left} corner at a {fixed right angle}.
-8. Staple the law label on the {fixed sofa right}.
+{step}. Brace the {sofa left} corner at a {fixed right angle}.
+{step}. Staple the law label on the {fixed sofa right}.
+{step}. Check the screws from steps {see arm} and {see connector}.

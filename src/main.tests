@@ -28,6 +28,7 @@ test "each example mirrors to the other" with scenarios {
 test "the example is printed for the worker" with scenarios {
   with_tool(() => {
     expect run_command("print right") == CommandResult { stdout: right_arm_sheet }
+    expect run_command("print left --hand right") == CommandResult { stdout: right_arm_sheet }
   })
 }
 
