@@ -15,6 +15,7 @@ pub fn text(marked: Instructions) -> Text {
   var sheet = "", view: View? = none, step = 0
   lines = marked.pieces.chunks_by(piece => piece.place.line)
   for at, pieces in lines {
+    // The sheet so far is that of the lines so far.
     invariant sheet.bytes == sheet_of(lines[..at], marked)
     invariant view == facing_after_lines(lines[..at])
     invariant step == steps_in_lines(lines[..at], marked)
