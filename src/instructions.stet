@@ -68,7 +68,15 @@ pub fn read(text: Str) -> Instructions {
   Instructions { source: text, pieces, unprinted_lines, hand, known, step_numbers, image }
 }
 
-pub fn Instructions.mirrored_text(self) -> Text { @mirrored().source }
+pub fn Instructions.mirrored_text(self) -> Text {
+  claim result.bytes == document.source_of(@image)
+
+  // These hold only because `mirrored` checks them.
+  claim have_same_contents(read(result).pieces, @image)
+  claim document.source_of(read(result).image) == @source.bytes
+
+  @mirrored().source
+}
 
 // The other hand's instructions, as they're read from the mirrored text.
 pub fn Instructions.mirrored(self) -> Instructions {
