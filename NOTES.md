@@ -14,7 +14,7 @@ None.
 5. A distance on a part with no known width is refused, and refused instructions write nothing.
 6. I'm told of every direction word that nobody marked, however the lines are wrapped on either
    sheet, unless it's all inside a passage.
-7. `--out` never replaces the file that's being read.
+7. `--out` never replaces the file that's being read, and nor does either sheet of `--hand both`.
 8. A number that I left outside a mark, or a step's number, never runs into a recalculated distance,
    on either hand's sheet.
 9. A sheet has every shared step and every passage for its own hand, in order, and nothing that's
@@ -22,6 +22,8 @@ None.
 10. Each sheet's steps run 1, 2, 3 with no gap, and a reference always gives its step's number on
     that sheet.
 11. A mistake on either sheet refuses the file in all three commands, whichever sheet I ask for.
+12. After `--hand both` succeeds, the left-hand sheet is in the `-left` file and the right-hand sheet
+    is in the `-right` file, both from the text that was just read.
 
 ## Other rules
 - Pairs and widths hold for the whole file, wherever they're declared. One may be repeated, but not
@@ -65,3 +67,11 @@ None.
   counted as a column.
 - `--out` can't be the input's file, under any name, even if that's read by `- < FILE`. Where a pipe's
   text came from can't be known.
+- With `--hand both`, OUT itself may be the input, since nothing is written there. If either sheet's
+  file is the input, the run exits with 2 and writes neither.
+- A sheet's name may be a symbolic link, which is followed, as `--out`'s is. If the two names lead to
+  one file, the run exits with 2 and writes neither. Two hard links just become separate files.
+- `--hand both` saves only to files, so a pipe at a sheet's name can't be written.
+- The rule for the sheets' names has no exceptions, so `.sofa` gives `-left.sofa`, `sofa.` gives
+  `sofa-left.`, and `sheets/` gives `sheets/-left`.
+- Runs of `--hand both` that write to one folder take turns, by a lock on that folder.
