@@ -1,7 +1,7 @@
 // The command line. Only this module reads or writes anything.
 import cli
 import io
-import system
+import system { Setting }
 import ./direction { Side }
 import ./document { Refused, Remark }
 import ./instructions { Instructions }
@@ -22,15 +22,25 @@ data Output {
 }
 
 data Sheet {
-  hand: Side?,  // write this hand's sheet, whichever hand the file is written for
+  // write this hand's sheet, whichever hand the file is written for; both needs -o, and puts
+  // -left and -right in that name
+  hand: Hands?,
+}
+
+table Hands | side: Side? {
+  left      | :left
+  right     | :right
+  both      | none
 }
 
 Command is cli.Cli
 Output is cli.Cli { out as "-o --out FILE" }
 Sheet is cli.Cli { hand as "--hand" }
 
+type BothNeedOut {}
 type NoHand {}
 type NotUtf8 {}
+type SheetIsInput { name: Text }
 type WouldOverwriteInput {}
 
 fn main() -> u8 {
@@ -49,6 +59,8 @@ fn main() -> u8 {
         1
       }
       WouldOverwriteInput(_) => cli.report(cli.invalid(program, "--out is the input"))
+      SheetIsInput(found) => cli.report(cli.invalid(program, "{found.name} is the input"))
+      BothNeedOut(_) => cli.report(cli.invalid(program, "--hand both needs -o"))
       NotUtf8(_) => io.report(2, "opposite-hand: the input isn't UTF-8 text")
       io.Error(e) => io.report(2, "opposite-hand: {e}")
     }
@@ -71,7 +83,7 @@ fn Command.out(self) -> Path? {
 fn run(command: Command) -> u8 {
   // Instructions that are refused write nothing.
   claim before write_output(_, _) { instructions.read returned _ }
-  claim never uses files except [files.read, write_output]
+  claim never uses files except [files.read, write_output, save_both_sheets]
   claim never uses Stdout except [write_output]
 
   // Each command writes its own result, for the text that was read.
@@ -79,7 +91,7 @@ fn run(command: Command) -> u8 {
     any instructions.read returned marked {
       (any read_input returned input { input == marked.source }) and match command {
         :mirror(_, _) => text == marked.mirrored_text()
-        :print(_, _, asked) => if asked.hand is none or asked.hand == marked.hand {
+        :print(_, _, asked) => if asked.hand is none or asked.hand?.side == marked.hand {
           text == sheet.text(marked)
         } else {
           marked.hand is not none and text == sheet.text(marked.mirrored())
@@ -94,6 +106,11 @@ fn run(command: Command) -> u8 {
     any instructions.read returned marked { (result == 0) == unmarked.find(marked).is_empty() }
   }
 
+  if command is :print(file, output, Sheet { hand: some(:both) }) {
+    print_both(file, output.out else fail BothNeedOut {})
+    return 0
+  }
+
   out = command.out()
   if out is some(path) and is_input(path, command.input()) { fail WouldOverwriteInput {} }
 
@@ -103,7 +120,7 @@ fn run(command: Command) -> u8 {
       warn(original, file)
       write_output(original.mirrored_text(), out)
     }
-    :print(_, _, asked) if asked.hand is none or asked.hand == original.hand =>
+    :print(_, _, asked) if asked.hand is none or asked.hand?.side == original.hand =>
       write_output(sheet.text(original), out)
     :print(file, _, _) => {
       if original.hand is none { fail NoHand {} }
@@ -118,6 +135,40 @@ fn run(command: Command) -> u8 {
   }
 
   0
+}
+
+fn print_both(file: cli.FileOrDash, out: cli.File) {
+  for hand in Side.all {
+    path: Path = "{sheet_name(out.setting(), hand)}"
+    if is_input(path, file) { fail SheetIsInput { name: path.display() } }
+  }
+
+  original = instructions.read(read_input(file))
+  own_hand = original.hand else fail NoHand {}
+  warn(original, file)
+
+  (own, other) = (sheet.text(original), sheet.text(original.mirrored()))
+  match own_hand {
+    :left => save_both_sheets(own, other, out.setting())
+    :right => save_both_sheets(other, own, out.setting())
+  }
+}
+
+fn save_both_sheets(left_sheet: Str, right_sheet: Str, out: Setting) {
+  io.save("{sheet_name(out, :left)}", left_sheet)
+  io.save("{sheet_name(out, :right)}", right_sheet)
+}
+
+// The hand goes before the last full stop after the last slash, or else at the end.
+fn sheet_name(out: Setting, hand: Side) -> Setting {
+  suffix: Setting = if hand == :left { "-left" } else { "-right" }
+  parts = out.split_settings(".")
+  [first, .., extension] = parts else return "{out}{suffix}"
+  if extension.has('/') { return "{out}{suffix}" }
+
+  var stem = first
+  for part in parts[1..parts.size - 1] { stem = "{stem}.{part}" }
+  "{stem}{suffix}.{extension}"
 }
 
 fn read_input(file: cli.FileOrDash) -> Text {

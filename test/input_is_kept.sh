@@ -1,6 +1,6 @@
 #!/bin/sh
 # The marked text is never replaced by what's made from it. This needs real redirects and links.
-marked='Go {left}.'
+marked='{hand left}Go {left}.'
 status=0
 
 # Usage: try COMMAND INPUT OUTPUT EXIT_CODE
@@ -10,6 +10,8 @@ try() {
   cp marked.txt copy.txt
   ln marked.txt hard_link.txt
   ln -s marked.txt link.txt
+  ln -s marked.txt a-left.txt
+  ln marked.txt b-right.txt
 
   eval '"$PROGRAM"' "$1 $2 -o $3" 2> /dev/null
   code=$?
@@ -30,6 +32,12 @@ for command in mirror print; do
       grep -q 'Go {right}\.\|Go left\.' "$other" || { echo "$other wasn't written"; status=1; }
     done
   done
+done
+
+for input in marked.txt link.txt '- < marked.txt' '/dev/stdin < marked.txt'; do
+  try 'print --hand both' "$input" a.txt 2
+  try 'print --hand both' "$input" b.txt 2
+  try 'print --hand both' "$input" marked.txt 0
 done
 
 exit $status

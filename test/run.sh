@@ -34,3 +34,10 @@ test "$(tail -n 1 sheet.txt)" = '50000. Fit RA left, 60 1/8 in from the left end
 test "$(tail -n 2 sheet.txt | tr '\n' ' ')" = '39999. See 40000. 40000. Pin. '
 "$PROGRAM" print steps.txt --hand right > sheet.txt
 test "$(tail -n 3 sheet.txt | tr '\n' ' ')" = '59998. See 60000. 59999. Power. 60000. Hook. '
+
+# Both sheets may go to a folder outside the working one, which only the built program limits.
+mkdir elsewhere
+top=$PWD
+(cd elsewhere && "$PROGRAM" print - --hand both -o "$top/both.txt" < ../steps.txt)
+cmp both-right.txt sheet.txt
+"$PROGRAM" print steps.txt | cmp - both-left.txt
