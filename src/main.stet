@@ -1,5 +1,6 @@
 // The command line. Only this module reads or writes anything.
 import cli
+import file_details
 import io
 import system { Setting }
 import ./direction { Side }
@@ -41,6 +42,7 @@ type BothNeedOut {}
 type NoHand {}
 type NotUtf8 {}
 type SheetIsInput { name: Text }
+type SheetsShareFile { left: Text, right: Text }
 type WouldOverwriteInput {}
 
 fn main() -> u8 {
@@ -60,6 +62,8 @@ fn main() -> u8 {
       }
       WouldOverwriteInput(_) => cli.report(cli.invalid(program, "--out is the input"))
       SheetIsInput(found) => cli.report(cli.invalid(program, "{found.name} is the input"))
+      SheetsShareFile(names) =>
+        io.report(2, "opposite-hand: {names.left} and {names.right} lead to the same file")
       BothNeedOut(_) => cli.report(cli.invalid(program, "--hand both needs -o"))
       NotUtf8(_) => io.report(2, "opposite-hand: the input isn't UTF-8 text")
       io.Error(e) => io.report(2, "opposite-hand: {e}")
@@ -155,8 +159,21 @@ fn print_both(file: cli.FileOrDash, out: cli.File) {
 }
 
 fn save_both_sheets(left_sheet: Str, right_sheet: Str, out: Setting) {
-  io.save("{sheet_name(out, :left)}", left_sheet)
-  io.save("{sheet_name(out, :right)}", right_sheet)
+  left: Path = "{sheet_name(out, :left)}"
+  right: Path = "{sheet_name(out, :right)}"
+  if lead_to_one_file(left, right) {
+    fail SheetsShareFile { left: left.display(), right: right.display() }
+  }
+
+  io.save(left, left_sheet)
+  io.save(right, right_sheet)
+}
+
+// `io.is_same_file` would miss a link to a file that isn't there yet. It would also refuse two hard
+// links, which saving makes into separate files.
+fn lead_to_one_file(first: Path, second: Path) -> Bool {
+  (one, other) = (file_details.resolve_link(first), file_details.resolve_link(second))
+  io.is_within(one, other) and io.is_within(other, one)
 }
 
 // The hand goes before the last full stop after the last slash, or else at the end.
