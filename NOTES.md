@@ -74,4 +74,5 @@ None.
 - `--hand both` saves only to files, so a pipe at a sheet's name can't be written.
 - The rule for the sheets' names has no exceptions, so `.sofa` gives `-left.sofa`, `sofa.` gives
   `sofa-left.`, and `sheets/` gives `sheets/-left`.
-- Runs of `--hand both` that write to one folder take turns, by a lock on that folder.
+- Runs of `--hand both` that write to one folder take turns, by a lock on that folder. If the disk has
+  no locks, or the user may not list the folder, a run goes ahead without one.

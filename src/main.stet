@@ -165,8 +165,18 @@ fn save_both_sheets(left_sheet: Str, right_sheet: Str, out: Setting) {
     fail SheetsShareFile { left: left.display(), right: right.display() }
   }
 
+  // Two runs at once could otherwise both succeed, and leave a sheet from each one's text.
+  _lock = lock_folder_of(sheet_name(out, :left))
   io.save(left, left_sheet)
   io.save(right, right_sheet)
+}
+
+// It's none if the folder can't be locked, since it may still be possible to save files there.
+fn lock_folder_of(file: Setting) -> io.Lock? {
+  io.lock("{file.parent_folder()}/") catch e {
+    if e.reason is :unsupported | :denied { return none }
+    fail io.error("{file}", e.reason)
+  }
 }
 
 // `io.is_same_file` would miss a link to a file that isn't there yet. It would also refuse two hard

@@ -553,3 +553,31 @@ test "a sheet that can't be written is named, and the left one is written first"
     expect read_file("b-left") == run_command("print left").stdout
   })
 }
+
+test "two runs that write both sheets don't leave one from each revision" with scenarios {
+  with_tool(() => {
+    write_file("revised", `{hand left}Go {left}.`)
+    check_concurrent("print left --hand both -o sofa", "print revised --hand both -o sofa")
+  })
+}
+
+test "whatever fails, each sheet is whole, and both are new if the run succeeds" with scenarios {
+  with_tool(() => {
+    write_file("sofa-left", last_revision)
+    write_file("sofa-right", last_revision)
+    command = "print - --hand both -o sofa"
+    exit_code = simulate(() => run_command(command, input: `{hand right}{right}`).exit_code)
+
+    sheets = (read_file("sofa-left") else "", read_file("sofa-right") else "")
+    expect sheets == ("left", "right")
+      or (exit_code != 0 and sheets.1 == last_revision and ["left", last_revision].has(sheets.0))
+  })
+}
+
+test "both sheets are written on a disk that has no locks" with scenarios {
+  with_tool(() => {
+    scenarios.main_host().edit_disk(disk => { disk.has_flock = false })
+    expect run_command("print left --hand both -o sofa") == CommandResult {}
+    expect read_file("sofa-right") == right_arm_sheet
+  })
+}
