@@ -87,6 +87,7 @@ fn Command.out(self) -> Path? {
 fn run(command: Command) -> u8 {
   // Instructions that are refused write nothing.
   claim before write_output(_, _) { instructions.read returned _ }
+  claim before save_both_sheets(_, _, _) { instructions.read returned _ }
   claim never uses files except [files.read, write_output, save_both_sheets]
   claim never uses Stdout except [write_output]
 
@@ -103,6 +104,21 @@ fn run(command: Command) -> u8 {
         :check(_) => true
       }
     }
+  }
+
+  // `--hand both` saves each hand's sheet of the text that was read, and writes nothing else.
+  claim before save_both_sheets(left_sheet, right_sheet, name) {
+    command is :print(_, Output { out: some(given) }, Sheet { hand: some(:both) })
+      and name == given.setting()
+      and any instructions.read returned marked {
+        (any read_input returned input { input == marked.source })
+          and is_sheet_for(left_sheet, marked, :left)
+          and is_sheet_for(right_sheet, marked, :right)
+      }
+  }
+
+  claim if command is :print(_, _, Sheet { hand: some(:both) }) {
+    write_output never called and if succeeds { save_both_sheets returned _ }
   }
 
   // `check` passes only if nothing is unmarked.
@@ -141,9 +157,14 @@ fn run(command: Command) -> u8 {
   0
 }
 
+spec fn is_sheet_for(text: Str, marked: Instructions, hand: Side) -> Bool {
+  (marked.hand == hand and text == sheet.text(marked))
+    or (marked.mirrored().hand == hand and text == sheet.text(marked.mirrored()))
+}
+
 fn print_both(file: cli.FileOrDash, out: cli.File) {
   for hand in Side.all {
-    path: Path = "{sheet_name(out.setting(), hand)}"
+    path = sheet_path(out.setting(), hand)
     if is_input(path, file) { fail SheetIsInput { name: path.display() } }
   }
 
@@ -159,8 +180,24 @@ fn print_both(file: cli.FileOrDash, out: cli.File) {
 }
 
 fn save_both_sheets(left_sheet: Str, right_sheet: Str, out: Setting) {
-  left: Path = "{sheet_name(out, :left)}"
-  right: Path = "{sheet_name(out, :right)}"
+  // Each sheet is saved under its own hand's name, and no other file is changed.
+  claim io.save.calls.size <= 2
+  claim never uses files except [files.read, io.lock, io.save]
+  claim before io.save(path, contents, _) {
+    (path == sheet_path(out, :left) and contents == left_sheet.bytes)
+      or (path == sheet_path(out, :right) and contents == right_sheet.bytes)
+  }
+
+  claim if succeeds {
+    (any io.save(path, contents, _) returned _ {
+      path == sheet_path(out, :left) and contents == left_sheet.bytes
+    })
+      and any io.save(path, contents, _) returned _ {
+        path == sheet_path(out, :right) and contents == right_sheet.bytes
+      }
+  }
+
+  (left, right) = (sheet_path(out, :left), sheet_path(out, :right))
   if lead_to_one_file(left, right) {
     fail SheetsShareFile { left: left.display(), right: right.display() }
   }
@@ -185,6 +222,8 @@ fn lead_to_one_file(first: Path, second: Path) -> Bool {
   (one, other) = (file_details.resolve_link(first), file_details.resolve_link(second))
   io.is_within(one, other) and io.is_within(other, one)
 }
+
+fn sheet_path(out: Setting, hand: Side) -> Path { "{sheet_name(out, hand)}" }
 
 // The hand goes before the last full stop after the last slash, or else at the end.
 fn sheet_name(out: Setting, hand: Side) -> Setting {
