@@ -57,3 +57,7 @@ test "a prefix is part of the turn across lines that either sheet leaves out" {
   expect is_refused("counter-\n{unprinted}\{clockwise}")
   expect not is_refused("counter-\n{left}{right}\{clockwise}")
 }
+
+test "a declaration on a printed line parts a prefix from its turn" {
+  expect not is_refused(`counter-{pair a | b}{clockwise}`)
+}

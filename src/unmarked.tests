@@ -276,3 +276,7 @@ test "where the sheets read differently, each place is listed once" {
   expect listed("{either_file}\nanti-\n{passage}clockwise")
     == [`2:1 unmarked direction "anti- clockwise"`, `6:1 unmarked direction "clockwise"`]
 }
+
+test "a declaration on a printed line parts a name" {
+  expect listed(`LA-{pair LA-100 | RA-100}100`) == []
+}
