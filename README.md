@@ -11,6 +11,7 @@ One file can hold both hands' sheets, with steps that only one of them has.
     opposite-hand mirror examples/left-arm.txt -o tmp/right-arm.txt   # the other hand, still marked
     opposite-hand print tmp/right-arm.txt                             # the worker's sheet, unmarked
     opposite-hand print examples/left-arm.txt --hand right            # that sheet, in one go
+    opposite-hand print examples/left-arm.txt --hand both -o tmp/sofa.txt   # both hands' sheets
 
 On a front rail that's 72 1/2 in wide, `mirror` turns the first two lines into the last two:
 
@@ -23,6 +24,27 @@ On a front rail that's 72 1/2 in wide, `mirror` turns the first two lines into t
 A file of `-` is standard input, and without `-o` the result goes to standard output. `mirror` lists
 unmarked words on standard error, and carries on. The exit code is 1 if the instructions are refused
 or `check` lists anything, and 2 for a wrong command line or a file that can't be read or written.
+
+## Both sheets in one run
+
+`print FILE --hand both -o OUT` writes what `--hand left` and `--hand right` print, each to a file of
+its own. It needs `-o`, prints nothing on standard output, and lists unmarked words once.
+
+The names are OUT with `-left` and `-right` before its extension, which starts at the last full stop
+after the last slash. So `sheets/sofa.v2.txt` gives `sheets/sofa.v2-left.txt`, and `rev.2/sofa` gives
+`rev.2/sofa-left`. Files with those names are replaced without asking, and folders aren't created.
+Neither sheet is written if FILE is refused, or if either name leads to FILE or both lead to one file.
+
+If a sheet can't be written, the run exits with 2 and names that file. Each file is replaced whole or
+not at all, and the left one goes first:
+
+| If this can't be written | The other sheet |
+|-|-|
+| the `-left` file | isn't touched |
+| the `-right` file | is already the new one, unless the trouble was seen before anything was written |
+
+So after a run that fails or is cut off, **the left sheet may be new while the right one is still last
+revision's.** Mend the cause and run it again before you hand out either.
 
 ## Marks
 
@@ -166,14 +188,19 @@ reader takes each mark for the right kind, and accepts every well-written one, i
 - No output is written unless the instructions were read without a refusal. What `mirror` and `print`
   hand over to be written is the mirror image, or the sheet, of the text that they read. With
   `--hand` for the other hand, it's the sheet of the mirror image.
+- If `--hand both` succeeds, it has saved the left-hand sheet of the text that it read under the name
+  made for the left, and the right-hand sheet under the one made for the right. It saves nothing else,
+  and prints nothing on standard output. Making those names, and that they lead to two files that
+  another run doesn't write meanwhile, is only tested.
 
-**Checked on every run of `mirror`, and of `print` for the other hand,** which stop without writing if
-either fails: the mirrored text is accepted and reads back as the mirrored marks, and mirroring it
-gives back the input byte for byte.
+**Checked on every run of `mirror`, and of `print` for the other hand or both,** which stop without
+writing if either fails: the mirrored text is accepted and reads back as the mirrored marks, and
+mirroring it gives back the input byte for byte.
 
 **Only tested:** refusing a partly marked turn, a distance inside `{fixed …}`, a number that runs
 into a distance, a passage's mark that's unmatched or shares its line, a passage with no declared hand,
 or a mistake on the sheet that wasn't asked for. So are accepting every sound passage and step name,
 finding a direction that has spaces, hyphens or line breaks in it, finding paired parts, that nothing
 else is listed, counting lines and columns, the messages, and reading and writing the files. That
-includes that `-o` writes all or nothing, and never replaces the input.
+includes that `-o` writes each file all or nothing and never replaces the input, and what a failed
+`--hand both` leaves.
