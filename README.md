@@ -154,8 +154,9 @@ passages, the lines that open and close a passage, and those that only declare t
 
 ## What's proved, checked and tested
 
-The proofs start from the prose and marks that were read, and cover the runs that finish. That the
-reader takes each mark for the right kind, and accepts every well-written one, is only tested.
+The proofs cover the runs that finish, and start once the command line and the marks have been read.
+It's only tested that those are understood rightly, so that `--hand left` means the left hand and
+`{facing back}` the back, and that every well-written mark is accepted.
 
 **Proved**
 - Reading loses nothing: the prose and marks, spelled out again, are the input byte for byte.
@@ -164,11 +165,11 @@ reader takes each mark for the right kind, and accepts every well-written one, i
   contradictory only if they are, or if they give one width in two units. The file's hand is the one
   that it declares, and a file that declares both is refused.
 - Mirroring a mark twice restores it, and a mirrored mark can always be mirrored again.
-- Passages, fixed marks, facings, pairs, widths, steps, references and unmarked prose come out
-  unchanged and in order.
-- Every other side and turn becomes its opposite, as does the hand, and a paired part becomes its
-  partner. Which words are opposites, and how they're spelled, is only tested, against a list of them
-  all.
+- The mirror keeps passages, fixed words and directions, facings, pairs, widths, steps, references and
+  unmarked prose unchanged and in order.
+- Outside a passage, each marked side or turn that isn't fixed becomes its opposite, as does the hand,
+  and a marked part becomes its partner. Which words are opposites, and how they're spelled, is only
+  tested, against a list of them all.
 - Outside a passage, a distance from a fixed left or right edge and its mirror image add up to exactly
   the declared width, and one whose edge flips keeps its number. In a passage or not, neither is
   longer than the width. A distance from the top, the front or the like isn't compared with anything.
@@ -180,27 +181,31 @@ reader takes each mark for the right kind, and accepts every well-written one, i
 - Each side of the sofa is printed as the hand that it's on for the latest facing on that sheet.
 - A sheet's steps run 1, 2, 3 with no gap. Every reference on it gives the number of the step on that
   sheet that has its name.
-- In what the two sheets share, a side or a turn is the same only if it's fixed. Two distances from the
-  same one of the worker's hands add up to the width, and two from opposite hands are equal.
-- Every unmarked direction word under "What's listed" is found, whatever its capitals, if it's in one
-  piece and outside a passage. `check` passes only if nothing is found. Printing the list is only
-  tested.
-- No output is written unless the instructions were read without a refusal. What `mirror` and `print`
-  hand over to be written is the mirror image, or the sheet, of the text that they read. With
-  `--hand` for the other hand, it's the sheet of the mirror image.
-- If `--hand both` succeeds, it has saved the left-hand sheet of the text that it read under the name
-  made for the left, and the right-hand sheet under the one made for the right. It saves nothing else,
-  and prints nothing on standard output. Making those names, and that they lead to two files that
-  another run doesn't write meanwhile, is only tested.
+- Outside passages, a marked side or turn is the same on both sheets only if it's fixed. If both sheets
+  measure a hole from the worker's left, or both from the right, the two distances add up to the width.
+  If one measures from the left and the other from the right, they're equal.
+- The search finds every unmarked direction word under "What's listed", whatever its capitals, if it's
+  outside a passage and nothing splits it. `check` passes only if nothing is found. Putting the text
+  together for that search, and printing the list, are only tested.
+- Refused instructions write no output. Whatever `mirror` writes is the mirror image of the text that
+  it read, and whatever `print` writes is that text's sheet, or for the other hand, the mirror image's.
+  Except for `--hand both`, it's only tested that the output does get written, and where you asked.
+- If `--hand both` succeeds, it has saved each hand's sheet of the text that it read under that hand's
+  file name. It saves nothing else, and prints nothing on standard output. It's only tested that those
+  names get `-left` and `-right` correctly, that they lead to two separate files, and that runs at the
+  same time take turns.
 
 **Checked on every run of `mirror`, and of `print` for the other hand or both,** which stop without
 writing if either fails: the mirrored text is accepted and reads back as the mirrored marks, and
 mirroring it gives back the input byte for byte.
 
-**Only tested:** refusing a partly marked turn, a distance inside `{fixed …}`, a number that runs
-into a distance, a passage's mark that's unmatched or shares its line, a passage with no declared hand,
-or a mistake on the sheet that wasn't asked for. So are accepting every sound passage and step name,
-finding a direction that has spaces, hyphens or line breaks in it, finding paired parts, that nothing
-else is listed, counting lines and columns, the messages, and reading and writing the files. That
-includes that `-o` writes each file all or nothing and never replaces the input, and what a failed
-`--hand both` leaves.
+**Also only tested**
+- Refusing a partly marked turn, a distance inside `{fixed …}`, or a number that runs into a distance.
+- Refusing a passage whose mark is unmatched or shares its line, or whose file declares no hand.
+- Refusing a file for a mistake on the sheet that wasn't asked for.
+- Accepting every sound passage and step name.
+- Listing paired parts, and directions that have spaces, hyphens or line breaks in them, and listing
+  nothing else.
+- The messages, their lines and columns, and the exit code of a run that fails.
+- Reading and writing the files. That includes that `-o` writes each file all or nothing and never
+  replaces the input, and what a failed `--hand both` leaves.
