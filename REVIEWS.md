@@ -63,3 +63,83 @@ warning unless it says otherwise. The rail is 72 in wide, and `…` is "from the
 - Files of up to 9 MB in 18 shapes, such as one long line or 200,000 passages, took under 4 s each. The
   exception was a part with a 2,000-character name in text that keeps repeating it, which I stopped
   after 40 s. No real manual has that.
+
+## 2027-01-08, second review, at ee6b601
+Three small bugs. I found no wrong flip, distance or step number, and no panic. The `Part#101` bug
+above is still there.
+
+### Bug 1: two runs at once can leave a sheet from each, if the sheets' names are links
+
+    mkdir sheets line
+    ln -s ../line/sofa-left.txt ../line/sofa-right.txt sheets/
+    echo '{hand left}Revision 1' > 1.txt
+    echo '{hand left}Revision 2' > 2.txt
+    opposite-hand print 1.txt --hand both -o sheets/sofa.txt &
+    opposite-hand print 2.txt --hand both -o line/sofa.txt; wait
+
+- **Right answer:** both files in `line/` hold one revision. NOTES.md says that a link at a sheet's name
+  is followed, and that runs that write to one folder take turns. Its rule 12, which is the ticket's
+  "must hold", says that both sheets are from the text that was just read.
+- **What it did:** in 74 of 300 tries, one sheet said "Revision 1" and the other "Revision 2". Both runs
+  exited with 0 and said nothing. With `-o sheets/sofa.txt` for both runs, it never happened in 300.
+- Two folders that each have links to the same two files do it too, in 116 of 300 tries.
+
+### Bug 2: a paired name that ends with a sign isn't listed before a letter
+
+    {pair arm (L) | arm (R)}
+    Fit arm (L)x2.
+
+- **Right answer:** `arm (L)` is listed at 2:5. README.md lists the name of a paired part, and this is
+  no plural and no part of a longer word. `arm(L),` is listed.
+- **What it did:** it isn't listed, so the other hand gets "Fit arm (L)x2." with no warning. It's the
+  first review's bug, at the name's other end.
+
+### Bug 3: some fixed words are refused as a distance from the left or the right, though they aren't one
+
+    Number the slats {fixed (from left to right)}.
+    Drill {fixed 3 in from the top, at a right angle}.
+
+- **Right answer:** both are accepted and stay as they are. README.md allows "any words" in `{fixed …}`
+  but a distance. NOTES.md spells that out as a whole distance, or words that start with a length from
+  the left or the right. The first line has no length, and the second's is from the top.
+- **What it did:** each refuses the file with 1, and says `put "fixed" before the edge`, which doesn't
+  apply. So do `{fixed "from left to right"}` and `{fixed *from the left*}`.
+- Nothing wrong is printed, and `({fixed from left to right})` is accepted.
+
+### For the owner to decide
+These are in addition to the first review's. Each exits with 0 and no warning.
+
+1. **An older revision can win.** If two runs of `--hand both` are waiting for the folder, they go in
+   either order. With the file edited between their starts, the older text ended up on both sheets in 6
+   of 10 tries. I held the folder's lock to make them wait.
+2. **Marking just the direction in a part's name takes the name off the list.** With
+   `{pair LH-100 | RH-200}`, `check` lists both "LH" and "LH-100". Write `{LH}-100`, and `check` passes,
+   but the other sheet says "RH-100", which isn't the partner.
+3. **A typed step number goes wrong on one sheet.** "Clamp what you glued in step 2" isn't listed, even
+   where a passage makes the gluing step 3 on the other sheet.
+4. **A step's number can run into a distance that isn't recalculated.** As step 2,
+   `{step} {3/8 in from the left end of the rail}` prints "2 3/8 in from the left end of the rail".
+5. **Text from a word processor can look right and be missed.** A name that's declared as `sitter's arm`
+   isn't listed with a curly apostrophe, nor `côté A` with its accents as separate characters, nor
+   "left" with a soft hyphen in it. With a no-break space after "sofa", `{fixed sofa left}` is plain
+   words, and says "sofa left" to a worker who faces the back and should read "right".
+6. **Full stops hide some directions.** L.A.F., R.A.F. and L.S.F. aren't listed, though L.H. is. `C.{CW}`
+   is accepted, and mirrors to `C.{CCW}`.
+7. **A page break can be lost.** A form feed at the start of a line that only declares something, or
+   opens a passage, is dropped from the sheet with that line.
+
+### What I tried
+The first review modeled the sheets, so I modeled what's refused and what's listed. All of it matched:
+- All 66,429 files of up to five lines, from nine kinds: passage marks, facings, a side of the sofa, a
+  named step, a reference and a pair.
+- 20,000 texts with numbers near a distance, and 30,000 for the exact places that `check` lists. They
+  had passages, declarations, wrapped words and CRLF.
+
+I also tried these, and found nothing more:
+- File permissions, which the first review left out, in a process without root's right to ignore them:
+  read-only sheets and folders, a folder that can't be listed, and an unreadable input. What was left
+  matched README.md's table, and replaced files kept their modes. I didn't try another user's files.
+- Closed and full standard streams, limits on file size and open files, looping links, repeated options,
+  and names for `-o` with `..`, bytes that aren't UTF-8, or the greatest length.
+- 17 large or extreme files of up to 9 MB, such as 50,000 pairs, 200,000 mistakes or a 20,000-digit
+  length. None took over 2 s or 500 MB.
