@@ -271,6 +271,40 @@ test "a number may be set apart from a distance, or come before one that's kept"
   })
 }
 
+test "feet before a recalculated distance are refused" with scenarios {
+  (feet, place) = each(("Drill 5 ft ", "2:12"), ("Drill at 5'-\n", "3:1"))
+  input = "\{width rail = 72 in}\n{feet}\{3 in from the fixed left end of the rail}.\n"
+  with_tool(() => {
+    for command in ["check -", "mirror -", "print -"] {
+      expect run_command(command, input: input) == CommandResult {
+        exit_code: 1,
+        stderr: "-:{place}: error: a number runs into this distance; put the whole number inside "
+          + "the mark, or part them with a word or a comma and a space\n",
+      }
+    }
+  })
+}
+
+test "feet may have no number, be set apart, or come before a kept distance" with scenarios {
+  input = """
+    \{width rail = 72 in}
+    Screw on the feet \{3 in from the fixed left end of the rail}.
+    Run a cord of 5 ft, \{12 3/8 in from the fixed left end of the rail}.
+    Drill 5 ft \{3 in from the left end of the rail}.
+
+    """
+  output = """
+    \{width rail = 72 in}
+    Screw on the feet \{69 in from the fixed left end of the rail}.
+    Run a cord of 5 ft, \{59 5/8 in from the fixed left end of the rail}.
+    Drill 5 ft \{3 in from the right end of the rail}.
+
+    """
+  with_tool(() => {
+    expect run_command("mirror -", input: input) == CommandResult { stdout: output }
+  })
+}
+
 test "unmarked words are listed, and only check fails for them" with scenarios {
   with_tool(() => {
     input = "Go \{left},\nthen right."
