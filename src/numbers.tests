@@ -33,11 +33,19 @@ table Between | text: Str {
   part        | `{part a1}`
   dash_part   | `{part -}`
   its_partner | `{part c}`
+  feet        | "Ft"
+  foot_sign   | "’"
+  fixed_feet  | `{fixed feet}`
+  foot_part   | `{part foot}`
+  not_foot    | `{part toe}`
 }
 
 type Gap = List<Between> where it.size <= 6
 
-const declarations = `{facing front} {width rail = 72 in} {pair a1 | b1} {pair - | c}`
+const declarations =
+  `{facing front} {width rail = 72 in} {pair a1 | b1} {pair - | c} {pair foot | toe}`
+
+const foot_units: List<Text> = ["ft", "ft.", "foot", "feet", "'", "’", "′"]
 
 fn is_refused(text: Str) -> Bool {
   _ = instructions.read(declarations + text) catch Refused(refused) {
@@ -52,7 +60,8 @@ fn runs_in(printed: Str) -> Bool {
   (_, some(rest)) = printed.cut('N') else panic("the number is missing")
   (gap, some(_)) = rest.cut_text("36 in") else panic("the distance is missing")
   seen = gap.replace("\u{200b}", "")
-  seen is "." | "," | "/" or seen.chars.all(c => c is ' ' | '\u{a0}' | '-' | '–' | '\r' | '\n')
+  trimmed = unicode.trim_where(seen, c => c is ' ' | '\u{a0}' | '-' | '–' | '\r' | '\n')
+  seen is "." | "," | "/" or trimmed.is_empty() or foot_units.has(trimmed.lower_ascii())
 }
 
 // A letter stands in for the number, so that both sheets can be printed even if it's refused.
@@ -74,14 +83,28 @@ test "both hands are refused just when a number would run into a distance on eit
 
 test "that holds however much comes between them" (gap: Gap) { expect_refusal_to_match_sheets(gap) }
 
+test "that holds whatever comes on either side of a unit for feet" {
+  expect_refusal_to_match_sheets([each(Between.all), :feet, each(Between.all)])
+}
+
+test "each unit for feet is refused in any capitals, but only whole and after a number" {
+  unit = each(words.Capitals.all).apply(each(foot_units))
+  gap = each("", " ", "-\n")
+  distance = `{3 in from the fixed left end of the rail}`
+  expect is_refused("5{each("", " ")}{unit}{gap}{distance}")
+  for apart in ["the {unit}", "\{fixed 5} {unit}", "5 {unit}s", "5 a{unit}", "5 {unit}{unit}"] {
+    expect not is_refused("{apart}{gap}{distance}")
+  }
+}
+
 test "any digit is refused before any edge that's fixed at the left or the right" {
   edge = "fixed {each("", "sofa ")}{each("left", "RIGHT", "Leftmost")}"
-  expect is_refused("M{each(0..10)} \{3 in from the {edge} end of the rail}")
+  expect is_refused("M{each(0..10)}{each("", " ft")} \{3 in from the {edge} end of the rail}")
 }
 
 test "a number may come before a distance that keeps its own" {
   edge = each("left", "sofa right", "top", "fixed top")
-  expect not is_refused("12{each("", " ", ".")}\{3 in from the {edge} end of the rail}")
+  expect not is_refused("12{each("", " ", ".", " ft ")}\{3 in from the {edge} end of the rail}")
 }
 
 test "only an unmarked digit from 0 to 9 counts as a number" {

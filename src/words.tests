@@ -41,7 +41,7 @@ pub type Capitals = lower | first | upper
 pub fn Capitals.apply(self, word: Str) -> Text {
   match self {
     :lower => word
-    :first => word[..1].upper_ascii() + word[1..]
+    :first => word.first_bytes(1).upper_ascii() + word.trim_prefix(word.first_bytes(1))
     :upper => word.upper_ascii()
   }
 }
