@@ -16,7 +16,7 @@ None.
    sheet, unless it's all inside a passage.
 7. `--out` never replaces the file that's being read, and nor does either sheet of `--hand both`.
 8. A number that I left outside a mark, or a step's number, never runs into a recalculated distance,
-   on either hand's sheet.
+   on either hand's sheet, even as a number of feet.
 9. A sheet has every shared step and every passage for its own hand, in order, and nothing that's
    meant for the other hand.
 10. Each sheet's steps run 1, 2, 3 with no gap, and a reference always gives its step's number on
@@ -49,7 +49,8 @@ None.
 - A whole distance inside `{fixed …}` is refused, since `fixed` was probably meant for its edge. So
   are fixed words that start with a length from the left or the right, as in `{fixed 3" from left}`.
 - What comes between a number and a distance is judged as it's printed, on both hands' sheets. So a
-  declaration or an invisible character doesn't part them, and `{fixed -}` is a hyphen.
+  declaration or an invisible character doesn't part them, and `{fixed -}` is a hyphen. Likewise
+  `5 {fixed ft}` is feet, and so is `{step} ft`.
 - A metric length with no exact decimal is written as a fraction, as in `3 1/3 mm`.
 - A declaration that shares its line with printed text parts a turn or a name, as any other mark does.
 - A direction or a name that's wrapped into or out of a passage is listed whole, where it starts.

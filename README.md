@@ -129,6 +129,12 @@ number inside the mark, or part them with a word or a comma and a space. So `hol
 doesn't count, so it's up to you to put a comma in `{part LA-100}, {3 in …}`. But a step's number
 does, so `{step} {3 in …}` is refused and `{step}. {3 in …}` isn't.
 
+Feet before such a distance are refused too. They're an unmarked digit and then `ft`, `ft.`, `foot`,
+`feet`, `'`, `’` or `′` in any capitals, with only spaces, hyphens and line breaks, or nothing, on either
+side of that unit. So `5 ft {3 in …}` and `5'-{3 in …}` are refused, while `the feet {3 in …}` and
+`5 ft, {3 in …}` are accepted. **A range isn't caught:** in `10 to {12 in …}`, only the 12 is
+recalculated. Mark each end as a distance.
+
 **What's listed.** Any word above that flips, the other spellings below, and the name of a paired
 part, if they're outside marks and passages. They're also listed in the name of a measured part that
 has no pair, such as the `LA-100 cleat`. Mark a word as `fixed` to take it off the list, or give the
