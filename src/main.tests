@@ -339,6 +339,26 @@ test "a paired part is listed in other capitals, unless it has only one letter" 
   })
 }
 
+test "a paired name with just its direction marked is listed, unless that's enough" with scenarios {
+  input = """
+    \{pair LH-100 | RH-200}
+    \{pair left arm | right arm}
+    \{pair left post 7 | right post 8}
+    Fit \{LH}-100 to the \{left} arm.
+    \{Left} post 7 takes \{part LH-100} and \{fixed LH}-100.
+
+    """
+  stdout = """
+    -:4:5: warning: unmarked handed part "LH-100"
+    -:5:1: warning: unmarked handed part "Left post 7"
+
+    """
+  with_tool(() => {
+    expect run_command("check -", input: input) == CommandResult { exit_code: 1, stdout }
+    expect run_command("mirror -", input: input).stderr == stdout
+  })
+}
+
 test "LSF and RSF flip as LAF and RAF do" with scenarios {
   fixed = `{fixed RSF} carton, {fixed L/H} thread` + "\n"
   with_tool(() => {
