@@ -1,3 +1,4 @@
+import ./sheet
 import ./words { Capitals, for_hand }
 
 fn listed(text: Str) -> List<Text> {
@@ -279,4 +280,75 @@ test "where the sheets read differently, each place is listed once" {
 
 test "a declaration on a printed line parts a name" {
   expect listed(`LA-{pair LA-100 | RA-100}100`) == []
+}
+
+// A piece of a part's name, as it's declared and as a writer may mark it.
+table Segment | text: Str   | marked: Str        | flips: Bool {
+  left        | "left"      | `{left}`           | true
+  right       | "right"     | `{right}`          | true
+  label       | "LH"        | `{LH}`             | true
+  sofa_side   | "Left-hand" | `{sofa Left-hand}` | true
+  front       | "front"     | `{front}`          | false
+  word        | "bé"        | "bé"               | false
+  number      | "100"       | "100"              | false
+}
+
+type Segments = List<Segment> where it.size <= 4
+
+// It reads the other hand's sheet to see whether that has the partner.
+fn expect_partner_or_listing(segments: [Segment], gap: Str, ending: Str) {
+  if not segments.any(segment => segment.flips) { return }
+
+  name = segments.map(segment => segment.text).join(gap)
+  step = "\{facing front}\nFit {segments.map(segment => segment.marked).join(gap)}."
+  other_sheet = sheet.text(instructions.read(step).mirrored())
+  flipped = other_sheet.cut_text("Fit ").1?.strip_suffix(".") else panic("the step is missing")
+  partner = flipped + ending
+  expect listed("{step}\{pair {name} | {partner}}")
+    == if flipped == partner { [] } else { ["2:5 unmarked handed part \"{name}\""] }
+}
+
+test "a name with marked directions is listed just when the other sheet lacks its partner" {
+  expect_partner_or_listing([each(Segment.all), each(Segment.all)], each(" ", "-"), each("", "2"))
+}
+
+test "that holds however many words and marks it has" (segments: Segments) {
+  expect_partner_or_listing(segments, each(" ", "/"), each("", " 2"))
+}
+
+const marked_pairs = `{hand left} {pair LH-100 | RH-200} {pair left arm | right arm}`
+
+test "a name with a marked direction is found and compared in any capitals, however it's broken" {
+  gap = each(words.breaks + ["", "\n\{pair a | b}\n", "\n{for_hand(each("left", "right"), "x")}"])
+  capitals = each(Capitals.all)
+  expect listed("{marked_pairs}\n\{{capitals.apply("left")}}{gap}ARM") == []
+
+  label = capitals.apply("lh")
+  quoted = if gap.contains(`{`) {
+    "{label} 100"
+  } else {
+    "{label}{gap}100".words().list().join(" ")
+  }
+
+  expect listed("{marked_pairs}\né \{{label}}{gap}100") == ["2:3 unmarked handed part \"{quoted}\""]
+}
+
+test "a name isn't listed for a mark that doesn't flip, or inside a longer word" {
+  passage = for_hand(each("left", "right"), `{LH}-100 {LH}-`)
+  text = each(`{fixed LH}-100`, `x{LH}-100`, `{LH}-1000`, `{LH}.100`, `{top} A`, "{passage}100")
+  expect listed("{marked_pairs} \{pair top A | top B}\n{text}") == []
+}
+
+test "the longest name decides whether a flip gives the partner" {
+  pairs = `{pair left arm | right arm} {pair left arm 2 | right arm 3} `
+    + `{pair left leg | right foot} {pair left leg 2 | right leg 2}`
+  expect listed(pairs + "\n\{left} arm, \{left} arm 2\n\{left} leg, \{left} leg 2")
+    == [`2:13 unmarked handed part "left arm 2"`, `3:1 unmarked handed part "left leg"`]
+}
+
+test "a flip doesn't give the partner if it may be read as another part" {
+  expect listed("\{pair LH-1 | RH 1} \{pair RH-1 | Z}\n\{LH}-1")
+    == [`2:1 unmarked handed part "LH-1"`]
+  expect listed("\{pair left arm | right arm} \{pair Left Arm | Z}\n\{left} arm, \{LEFT} ARM")
+    == [`2:13 unmarked handed part "LEFT ARM"`]
 }
