@@ -150,6 +150,11 @@ A part's name is listed whatever the capitals of its letters A to Z, and is quot
 But a name with fewer than two letters, such as `A` or `A1`, needs its declared capitals, so that
 "a 1/4 in bit" isn't listed. Plurals aren't listed.
 
+Marking just the direction in a paired name isn't enough, unless the flip gives its partner. So with
+`{pair LH-100 | RH-200}`, `{LH}-100` is listed as "LH-100" until you write `{part LH-100}`. But
+`{left} arm` isn't listed with `{pair left arm | right arm}`. Nor is a name whose marks don't flip, such
+as `{fixed LH}-100`, `{top} rail` or one in a passage.
+
 A spelled-out turn or a part's name is listed whole, whatever spaces, hyphens or line breaks are in
 it, as in "counter-clockwise", "clock wise" or "LA 100". If a mark splits a word, only the parts
 that are direction words are listed.

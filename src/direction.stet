@@ -68,6 +68,14 @@ pub fn Direction.text(self) -> Text {
   if @is_fixed { "fixed {heading}" } else { heading }
 }
 
+// The word alone, without "sofa".
+pub fn Heading.word(self) -> Text {
+  match self {
+    :worker(word) | :sofa(word) => word.text()
+    :unhanded(word) => word
+  }
+}
+
 fn parse_heading(text: Str) -> Heading? {
   if unhanded_words.has(text.lower_ascii()) { return :unhanded(text) }
   side = text.strip_prefix("sofa ") else return :worker(try parse_word(text))

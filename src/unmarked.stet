@@ -27,8 +27,15 @@ table Kind    | label: Str {
   handed_part | "handed part"
 }
 
-// `start` counts characters from the beginning of the instructions.
+// `start` counts characters from the beginning of the instructions. `words` is as long as the text
+// that it was found in, so it ends with spaces if braces were left out of it.
 pub type Finding { start: Int, kind: Kind, words: List<Char> }
+
+// A direction that a part's name may be spelled with, as in {LH}-100. `size` counts the whole mark.
+type DirectionMark { size: Size, word: Text, mirrored: Text }
+
+// Each is under its `start`.
+type DirectionMarks = Map<Int, DirectionMark>
 
 // It stands in for each character that isn't searched. No word or name can have it.
 const blank = '{'
@@ -66,11 +73,12 @@ pub fn find(original: Instructions) -> List<Finding> {
   claim lists_every_direction(result, original, :right)
 
   shared = searched_sheet(original, none)
+  marks = direction_marks(original)
   var found = if original.pieces.all(piece => piece.only is none) {
-    search(shared, original.known)
+    search(shared, marks, original.known)
   } else {
-    left = search_shared(searched_sheet(original, :left), shared, original.known)
-    right = search_shared(searched_sheet(original, :right), shared, original.known)
+    left = search_shared(searched_sheet(original, :left), shared, marks, original.known)
+    right = search_shared(searched_sheet(original, :right), shared, marks, original.known)
     longest_at_each_start(left + right)
   }
 
@@ -79,18 +87,23 @@ pub fn find(original: Instructions) -> List<Finding> {
 }
 
 // What's found in a sheet's text, unless it's all inside passages.
-fn search_shared(text: [Char], shared: [Char], known: Parts) -> List<Finding> {
+fn search_shared(
+  text: [Char],
+  shared: [Char],
+  marks: DirectionMarks,
+  known: Parts,
+) -> List<Finding> {
   claim lists_shared(result, text, shared)
 
-  search(text, known).filter(
+  search(text, marks, known).filter(
     finding => shared[finding.start..finding.start + finding.words.size].any(c => not c.is_space())
   )
 }
 
-fn search(text: [Char], known: Parts) -> List<Finding> {
+fn search(text: [Char], marks: DirectionMarks, known: Parts) -> List<Finding> {
   claim lists_words(result, text, text.size) and lists_abbreviations(result, text, text.size)
 
-  direction_words(text) + abbreviated_directions(text) + handed_parts(text, known)
+  direction_words(text) + abbreviated_directions(text) + handed_parts(text, marks, known)
 }
 
 fn longest_at_each_start(found: [Finding]) -> List<Finding> {
@@ -306,25 +319,74 @@ fn line_break_size(text: [Char]) -> Size {
   if text[..size].count(c => c == '\n') == 1 { size } else { 0 }
 }
 
-fn handed_parts(text: [Char], known: Parts) -> List<Finding> {
+// A fixed direction is left out, and so is one in a passage, since those are as the writer wants
+// them.
+fn direction_marks(original: Instructions) -> DirectionMarks {
+  var marks = DirectionMarks(), start = 0
+  for at, piece in original.pieces {
+    size = searched_text(piece, original.known).size
+    if piece.content is :mark(:direction(marked))
+        and not marked.is_fixed
+        and piece.only is none
+        and original.image[at].content is :mark(:direction(image)) {
+      marks[start] = DirectionMark {
+        size,
+        word: marked.heading.word(),
+        mirrored: image.heading.word(),
+      }
+    }
+
+    start += size
+  }
+
+  marks
+}
+
+fn handed_parts(text: [Char], marks: DirectionMarks, known: Parts) -> List<Finding> {
   names = Names(known.handed_names())
   var found = List<Finding>()
   for start in 0..text.size {
     if start > 0 and is_letter_or_digit(text[start - 1]) { continue }
-    if names.longest_at_start(text[start..]) is some(size) {
-      found.push(Finding { start, kind: :handed_part, words: text[start..start + size] })
-    }
+
+    end = names.longest_end(text, start, marks) else continue
+    var (words, mirrored) = on_each_sheet(text, start, end, marks)
+    if mirrored != words and names.are_partners(words, mirrored, known) { continue }
+
+    words.grow_to(end - start, ' ')
+    found.push(Finding { start, kind: :handed_part, words })
   }
 
   found
 }
 
-// Names without their spaces and hyphens, so that they're found however the text is wrapped. Having
-// every beginning of one, in lower case, keeps the search quick however many there are.
-type Names { whole: Set<Text>, beginnings: Set<Text> }
+// How a name reads without its braces, and how it reads once its marks have flipped.
+fn on_each_sheet(
+  text: [Char],
+  start: Size,
+  end: Size,
+  marks: DirectionMarks,
+) -> (List<Char>, List<Char>) {
+  var words = List<Char>(), mirrored = List<Char>()
+  for at in start..end {
+    if text[at] != blank {
+      words.push(text[at])
+      mirrored.push(text[at])
+    } else if marks.get(at) is some(marked) {
+      words.append(marked.word.char_list())
+      mirrored.append(marked.mirrored.char_list())
+    }
+  }
+
+  (words, mirrored)
+}
+
+// Names without their spaces and hyphens, so that they're found however the text is wrapped. Each
+// leads to the declared names that it stands for. Having every beginning of one, in lower case,
+// keeps the search quick however many there are.
+type Names { whole: Map<Text, List<Text>>, beginnings: Set<Text> }
 
 fn Names.new(names: [Text]) -> Names {
-  var whole = Set<Text>(), beginnings = Set<Text>()
+  var whole = Map<Text, List<Text>>(), beginnings = Set<Text>()
   for name in names {
     compared = as_compared(name.char_list())
     var beginning = ""
@@ -333,25 +395,50 @@ fn Names.new(names: [Text]) -> Names {
       beginnings.add(beginning)
     }
 
-    whole.add(compared)
+    whole.get_or_insert(compared, []).push(name)
   }
 
   Names { whole, beginnings }
 }
 
-// How many characters the name takes, if the text begins with one.
-fn Names.longest_at_start(self, text: [Char]) -> Size? {
-  var beginning = "", longest: Size? = none
-  for at, c in text {
-    if is_skipped(c, beginning) { continue }
-    beginning.push_char(c.lower_ascii())
-    if not @beginnings.has(beginning) { break }
+// Where the longest name at `start` ends. It may take in whole direction marks, if one of them
+// flips.
+fn Names.longest_end(self, text: [Char], start: Size, marks: DirectionMarks) -> Size? {
+  var beginning = "", end = start, longest: Size? = none
+  while end < text.size {
+    c = text[end]
+    if c == blank {
+      marked = marks.get(end) else break
+      beginning.add(as_compared(marked.word.char_list()))
+      end += marked.size
+    } else {
+      end += 1
+      if is_skipped(c, beginning) { continue }
+      beginning.push_char(c.lower_ascii())
+    }
 
-    is_inside_word = text.get(at + 1) is some(next) and is_letter_or_digit(next)
-    if not is_inside_word and @whole.has(as_compared(text[..at + 1])) { longest = at + 1 }
+    if not @beginnings.has(beginning) { break }
+    if text.get(end) is some(next) and is_letter_or_digit(next) { continue }
+
+    (words, mirrored) = on_each_sheet(text, start, end, marks)
+    if text[start..end].has(blank) and mirrored == words { continue }
+    if @whole.has(as_compared(words)) { longest = end }
   }
 
   longest
+}
+
+// Whichever part a worker takes `one` for, `other` can be read as its partner.
+fn Names.are_partners(self, one: [Char], other: [Char], known: Parts) -> Bool {
+  partners = @meanings(other, known)
+  @meanings(one, known).all(name => partners.has(known.opposite(name)))
+}
+
+// The part with just this name, or else those that differ from it only in capitals, spaces and
+// hyphens.
+fn Names.meanings(self, words: [Char], known: Parts) -> List<Text> {
+  exact = Text.from_chars(words)
+  if known.is_handed(exact) { [exact] } else { @whole.get(as_compared(words)) else [] }
 }
 
 // A name with one letter keeps its capitals, or a part named "A" would be found in every "a".
