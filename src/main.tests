@@ -359,6 +359,25 @@ test "a paired name with just its direction marked is listed, unless that's enou
   })
 }
 
+test "a name that starts or ends with a sign is listed beside a letter" with scenarios {
+  input = """
+    \{pair #101 | #102}
+    \{pair arm (L) | arm (R)}
+    Fit Part#101 and P/N#102, but not #1010.
+    Fit arm (L)x2, but not forearm (R).
+
+    """
+  stdout = """
+    -:3:9: warning: unmarked handed part "#101"
+    -:3:21: warning: unmarked handed part "#102"
+    -:4:5: warning: unmarked handed part "arm (L)"
+
+    """
+  with_tool(() => {
+    expect run_command("check -", input: input) == CommandResult { exit_code: 1, stdout }
+  })
+}
+
 test "LSF and RSF flip as LAF and RAF do" with scenarios {
   fixed = `{fixed RSF} carton, {fixed L/H} thread` + "\n"
   with_tool(() => {
