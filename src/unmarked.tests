@@ -352,3 +352,29 @@ test "a flip doesn't give the partner if it may be read as another part" {
   expect listed("\{pair left arm | right arm} \{pair Left Arm | Z}\n\{left} arm, \{LEFT} ARM")
     == [`2:13 unmarked handed part "LEFT ARM"`]
 }
+
+// What may be at one end of a name, or beside it.
+table Edge | text: Str | is_in_words: Bool {
+  letter   | "x"       | true
+  accented | "É"       | true
+  digit    | "2"       | true
+  arabic   | "٣"       | true
+  hash     | "#"       | false
+  bracket  | ")"       | false
+  degree   | "°"       | false
+}
+
+test "a name is hidden only if one of its ends is in the middle of a word or a number" {
+  (before, first, last, after) = (each(Edge.all), each(Edge.all), each(Edge.all), each(Edge.all))
+  name = "{first.text} LH {last.text}"
+  written = each(name, name.replace("LH", `{LH}`))
+  is_hidden = (before.is_in_words and first.is_in_words) or (last.is_in_words and after.is_in_words)
+  found = listed("\{pair {name} | other}\n{before.text}{written}{after.text}")
+  expect found.filter(remark => not remark.contains("direction"))
+    == if is_hidden { [] } else { ["2:2 unmarked handed part \"{name}\""] }
+}
+
+test "a mark at a name's end counts as its letters, and a hyphen at its start as a sign" {
+  expect listed("\{pair arm LH | -1}\narm \{LH}s, arm \{LH}), A-1")
+    == [`2:12 unmarked handed part "arm LH"`, `2:24 unmarked handed part "-1"`]
+}
