@@ -148,7 +148,9 @@ full stop is optional and isn't quoted, so "C.C.W." is listed once, as "C.C.W". 
 
 A part's name is listed whatever the capitals of its letters A to Z, and is quoted as it's written.
 But a name with fewer than two letters, such as `A` or `A1`, needs its declared capitals, so that
-"a 1/4 in bit" isn't listed. Plurals aren't listed.
+"a 1/4 in bit" isn't listed. A letter or digit beside a name hides it, but only where the name's own
+character at that end is a letter or digit too. So `#101` is listed in `Part#101`, and `arm (L)` in
+`arm (L)x2`. But `#1010` and `2xLA-100` aren't listed, and nor are plurals such as `LA-100s`.
 
 Marking just the direction in a paired name isn't enough, unless the flip gives its partner. So with
 `{pair LH-100 | RH-200}`, `{LH}-100` is listed as "LH-100" until you write `{part LH-100}`. But

@@ -346,7 +346,7 @@ fn handed_parts(text: [Char], marks: DirectionMarks, known: Parts) -> List<Findi
   names = Names(known.handed_names())
   var found = List<Finding>()
   for start in 0..text.size {
-    if start > 0 and is_letter_or_digit(text[start - 1]) { continue }
+    if start > 0 and is_inside_word(text[start], text[start - 1]) { continue }
 
     end = names.longest_end(text, start, marks) else continue
     var (words, mirrored) = on_each_sheet(text, start, end, marks)
@@ -418,7 +418,7 @@ fn Names.longest_end(self, text: [Char], start: Size, marks: DirectionMarks) -> 
     }
 
     if not @beginnings.has(beginning) { break }
-    if text.get(end) is some(next) and is_letter_or_digit(next) { continue }
+    if text.get(end) is some(next) and is_inside_word(c, next) { continue }
 
     (words, mirrored) = on_each_sheet(text, start, end, marks)
     if text[start..end].has(blank) and mirrored == words { continue }
@@ -454,6 +454,12 @@ fn as_compared(name: [Char]) -> Text {
 // A hyphen at the start counts, or a part named "-1" would be found in every "1".
 fn is_skipped(c: Char, earlier: Str) -> Bool {
   direction.is_joiner(c) and not earlier.chars.all(direction.is_joiner)
+}
+
+// Whether the character beside one end of a name hides it. A blank at that end is a direction mark,
+// which begins and ends with a letter.
+fn is_inside_word(own: Char, beside: Char) -> Bool {
+  is_letter_or_digit(beside) and (own == blank or is_letter_or_digit(own))
 }
 
 fn is_letter_or_digit(c: Char) -> Bool { unicode.is_letter(c) or unicode.is_digit(c) }
