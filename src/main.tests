@@ -634,6 +634,28 @@ test "two runs that write both sheets don't leave one from each revision" with s
   })
 }
 
+test "nor do they if one reaches the sheets by links from another folder" with scenarios {
+  with_tool(() => {
+    write_file("revised", `{hand left}Go {left}.`)
+    write_file("line/sofa-left.txt", last_revision)
+    write_file("line/sofa-right.txt", last_revision)
+    link("sheets/sofa-left.txt", "../line/sofa-left.txt")
+    link("sheets/sofa-right.txt", "../line/sofa-right.txt")
+    check_concurrent(
+      "print left --hand both -o sheets/sofa.txt",
+      "print revised --hand both -o line/sofa.txt",
+    )
+  })
+}
+
+fn link(name: Str, target: Str) {
+  scenarios.main_host().run_function(() => {
+    path = system.any_path(name)
+    io.make_folders(path.parent() else ".") catch e { panic("{e}") }
+    file_details.make_symlink(system.any_path(target), path) catch e { panic("{e}") }
+  })
+}
+
 test "whatever fails, each sheet is whole, and both are new if the run succeeds" with scenarios {
   with_tool(() => {
     write_file("sofa-left", last_revision)
