@@ -648,6 +648,55 @@ test "nor do they if one reaches the sheets by links from another folder" with s
   })
 }
 
+// How a run's two names lead to the sheets' files.
+type Route = links | chained_links | linked_folder | crossed_links
+
+// Returns what to give -o.
+fn Route.make(self, folder: Str, left: Str, right: Str) -> Text {
+  (first, second) = if self == :crossed_links { (right, left) } else { (left, right) }
+  for (hand, file) in [("left", first), ("right", second)] {
+    match self {
+      :links | :crossed_links => link("{folder}/s-{hand}", "../{file}")
+      :chained_links => {
+        link("{folder}/s-{hand}", "next/{hand}")
+        link("{folder}/next/{hand}", "/here/{file}")
+      }
+      :linked_folder => link("{folder}.real/below/s-{hand}", "../../{file}")
+    }
+  }
+
+  if self == :linked_folder { link(folder, "{folder}.real/below") }
+  "{folder}/s"
+}
+
+test "two runs take turns by any routes to two files, in one folder or two" with scenarios {
+  set_time_limit(120s)
+  (left, right) = ("line/a", each("line/b", "other/b"))
+  with_tool(() => {
+    write_file("1", `{hand left}1 {left}`)
+    write_file("2", `{hand left}2 {left}`)
+
+    // Only one of the two files is there yet.
+    write_file(left, last_revision)
+    write_file("other/notes", "")
+
+    one = each(Route.all).make("one", left, right)
+    two = each(Route.links, Route.crossed_links).make("two", left, right)
+    check_concurrent("print 1 --hand both -o {one}", "print 2 --hand both -o {two}")
+    expect (read_file(left), read_file(right)) is (some(_), some(_))
+  })
+}
+
+test "with no locks, two runs that both succeed still leave one revision" with scenarios {
+  with_tool(() => {
+    scenarios.main_host().edit_disk(disk => { disk.has_flock = false })
+    write_file("revised", `{hand left}Go {left}.`)
+    check_concurrent("print left --hand both -o sofa", "print revised --hand both -o sofa", busy: [
+      "another run",
+    ])
+  })
+}
+
 fn link(name: Str, target: Str) {
   scenarios.main_host().run_function(() => {
     path = system.any_path(name)

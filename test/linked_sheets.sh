@@ -33,4 +33,23 @@ try 'echo old > s-left; ln s-left s-right' 0 'left right '
 try 'echo old > ../line/a; ln -s ../line/a s-left; ln -s ../line/b s-right' 0 'left right '
 [ "$(cat line/a line/b | tr '\n' ' ')" = 'left right ' ] || { echo "a link was replaced"; status=1; }
 
+# Runs at the same time take turns, though each reaches the two files by its own names.
+rm -rf sheets line
+mkdir sheets crossed line other
+ln -s ../other/s-right line/
+ln -s ../line/s-left ../line/s-right sheets/
+ln -s ../other/s-right crossed/s-left
+ln -s ../line/s-left crossed/s-right
+for try in $(seq 30); do
+  runs=
+  for folder in sheets crossed line; do
+    echo "{hand left}$folder" | timeout 20 "$PROGRAM" print - --hand both -o "$folder/s" &
+    runs="$runs $!"
+  done
+
+  for run in $runs; do wait "$run" || { echo "a run failed in try $try"; status=1; }; done
+  cmp -s line/s-left other/s-right || { echo "try $try left a sheet from each text"; status=1; }
+  [ $status = 0 ] || break
+done
+
 exit $status
