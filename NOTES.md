@@ -30,6 +30,7 @@
     is in the `-right` file, both from the text that was just read.
 13. Marking just the direction in a paired name, so that it flips, never silently gives the other sheet
     a name that isn't the partner.
+14. When runs of `--hand both` to the same two files all succeed, both sheets are from one text.
 
 ## Other rules
 - Pairs and widths hold for the whole file, wherever they're declared. One may be repeated, but not
@@ -86,5 +87,6 @@
 - `--hand both` saves only to files, so a pipe at a sheet's name can't be written.
 - The rule for the sheets' names has no exceptions, so `.sofa` gives `-left.sofa`, `sofa.` gives
   `sofa-left.`, and `sheets/` gives `sheets/-left`.
-- Runs of `--hand both` that write to one folder take turns, by a lock on that folder. If the disk has
-  no locks, or the user may not list the folder, a run goes ahead without one.
+- Runs of `--hand both` that write to one folder take turns, by a lock on each folder that a sheet's
+  file is really in. If the disk has no locks, or the user may not list the folder, a run goes ahead
+  without one. Rule 14 then rests on reading the left sheet back, so the user has to be able to read it.

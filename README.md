@@ -46,6 +46,10 @@ not at all, and the left one goes first:
 So after a run that fails or is cut off, **the left sheet may be new while the right one is still last
 revision's.** Mend the cause and run it again before you hand out either.
 
+Runs that write the same two files at the same time take turns, whatever names or links lead each run
+to them. Both sheets are then from one text, but **either text may win,** even the older one. Where a
+folder can't be locked, runs can't take turns, so one that finds its left sheet replaced exits with 2.
+
 ## Marks
 
 | Mark | Means | In the mirror |

@@ -42,6 +42,7 @@ type BothNeedOut {}
 type NoHand {}
 type NotUtf8 {}
 type SheetIsInput { name: Text }
+type SheetReplaced { name: Text }
 type SheetsShareFile { left: Text, right: Text }
 type WouldOverwriteInput {}
 
@@ -62,6 +63,8 @@ fn main() -> u8 {
       }
       WouldOverwriteInput(_) => cli.report(cli.invalid(program, "--out is the input"))
       SheetIsInput(found) => cli.report(cli.invalid(program, "{found.name} is the input"))
+      SheetReplaced(found) =>
+        io.report(2, "opposite-hand: another run replaced {found.name} at the same time")
       SheetsShareFile(names) =>
         io.report(2, "opposite-hand: {names.left} and {names.right} lead to the same file")
       BothNeedOut(_) => cli.report(cli.invalid(program, "--hand both needs -o"))
@@ -203,17 +206,43 @@ fn save_both_sheets(left_sheet: Str, right_sheet: Str, out: Setting) {
   }
 
   // Two runs at once could otherwise both succeed, and leave a sheet from each one's text.
-  _lock = lock_folder_of(sheet_name(out, :left))
+  _locks = lock_folders_of([left, right])
   io.save(left, left_sheet)
   io.save(right, right_sheet)
+
+  // If a run had no lock, the one that saves last finds out here that the sheets are mixed.
+  if was_replaced(left, left_sheet) { fail SheetReplaced { name: left.display() } }
+}
+
+// It locks the folders that the files are really in. Every run takes them in the same order,
+// whatever it calls them, so that no two can wait for each other.
+fn lock_folders_of(files: [Path]) -> List<io.Lock> {
+  var folders = files.map(file => (folder_id(file), file))
+  folders.sort_by(((id, _)) => id)
+  folders.dedup_by(((id, _)) => id)
+  folders.filter_map(((_, file)) => lock_folder_of(file))
+}
+
+fn folder_id(file: Path) -> (Int, Int) {
+  folder = io.stat(folder_of(file)) else fail io.error(file, :missing)
+  (folder.device, folder.inode)
 }
 
 // It's none if the folder can't be locked, since it may still be possible to save files there.
-fn lock_folder_of(file: Setting) -> io.Lock? {
-  io.lock("{file.parent_folder()}/") catch e {
+fn lock_folder_of(file: Path) -> io.Lock? {
+  io.lock("{folder_of(file)}/") catch e {
     if e.reason is :unsupported | :denied { return none }
-    fail io.error("{file}", e.reason)
+    fail io.error(file, e.reason)
   }
+}
+
+fn folder_of(file: Path) -> Path { file_details.resolve_link(file).parent() else "." }
+
+// There's no telling for a device such as /dev/null, or a file that the user may only write.
+fn was_replaced(file: Path, saved: Str) -> Bool {
+  if io.stat(file) is some(found) and found.kind != :file { return false }
+  contents = io.read(file) catch io.Error { reason: :denied, .. } { return false }
+  contents != saved.bytes
 }
 
 // `io.is_same_file` would miss a link to a file that isn't there yet. It would also refuse two hard

@@ -690,10 +690,19 @@ test "two runs take turns by any routes to two files, in one folder or two" with
 test "with no locks, two runs that both succeed still leave one revision" with scenarios {
   with_tool(() => {
     scenarios.main_host().edit_disk(disk => { disk.has_flock = false })
-    write_file("revised", `{hand left}Go {left}.`)
-    check_concurrent("print left --hand both -o sofa", "print revised --hand both -o sofa", busy: [
-      "another run",
-    ])
+    for revision in ["1", "2"] { write_file(revision, "\{hand left}{revision}") }
+    outcomes = simulate(only: [:slow], () => {
+      runs = ["1", "2"].map(name => scenarios.start_command("print {name} --hand both -o sofa"))
+      runs.map(started => (started.wait_for_exit(1h), started.stderr()))
+    })
+
+    gave_way = "opposite-hand: another run replaced sofa-left at the same time\n"
+    expect outcomes.all(
+      ((code, stderr)) => (code == 0 and stderr == "") or (code == 2 and stderr == gave_way)
+    )
+    if outcomes.all(((code, _)) => code == 0) {
+      expect read_file("sofa-left") == read_file("sofa-right")
+    }
   })
 }
 
