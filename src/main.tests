@@ -305,6 +305,28 @@ test "feet may have no number, be set apart, or come before a kept distance" wit
   })
 }
 
+test "fixed words that only sound like a distance are printed as written" with scenarios {
+  input = """
+    \{hand left}
+    Number the \{left} slats \{fixed (from left to right)}.
+    Drill \{fixed 3 in from the top, at a right angle}.
+
+    """
+  stdout = """
+    Number the right slats (from left to right).
+    Drill 3 in from the top, at a right angle.
+
+    """
+  with_tool(() => {
+    expect run_command("print - --hand right", input: input) == CommandResult { stdout }
+
+    refused =
+      run_command("print -", input: `Drill {fixed (3 in from the top, 2 in from the left)}.`)
+    expect refused.exit_code == 1 and refused.stdout == ""
+    expect refused.stderr.contains("before the edge")
+  })
+}
+
 test "unmarked words are listed, and only check fails for them" with scenarios {
   with_tool(() => {
     input = "Go \{left},\nthen right."
