@@ -81,3 +81,49 @@ test "fixed words that aren't a length from a side are accepted" {
   )
   expect parse("fixed {words}") == :fixed(words)
 }
+
+// What may follow "from" in fixed words.
+table Clause   | text: Str               | names_side: Bool {
+  top          | "the top"               | false
+  upright      | "the upright angle"     | false
+  square       | "at a right angle"      | false
+  squares      | "at RIGHT ANGLES"       | false
+  bracket      | "a Right-angle bracket" | false
+  unbroken     | "right\u{a0}angle"      | false
+  joined       | "right\u{2011}angles"   | false
+  left         | "left to right"         | true
+  right        | "the right"             | true
+  left_angle   | "the left angle"        | true
+  outer_angle  | "the rightmost angle"   | true
+  angled       | "the right angled end"  | true
+  after_comma  | "the right,angle it"    | true
+  after_hyphen | "the right - angle it"  | true
+  after_dash   | "the right—angle it"    | true
+}
+
+test "fixed words are a distance just if they have a number before from, and a side after it" (
+  clauses: List<Clause>,
+) {
+  opening = each("(", `"`, "*", "- ")
+  (amount, is_number) =
+    each(("", false), ("inches ", false), ("3 in ", true), ("½\u{2033} ", true), ("٣ ", true))
+  for size in 0..=min(clauses.size, 3) {
+    words = "{opening}{amount}from {clauses[..size].map(clause => "{clause.text}; ").join("")}2 up"
+    if is_number and clauses[..size].any(clause => clause.names_side) {
+      expect parse("fixed {words}") fails :fixed
+    } else {
+      expect parse("fixed {words}") == :fixed(words)
+    }
+  }
+}
+
+test "a later from may be the one with the number" {
+  expect parse("fixed (from the top, 3 in from the left)") fails :fixed
+
+  words = "(from left to right, 2 from each box)"
+  expect parse("fixed {words}") == :fixed(words)
+}
+
+test "a whole distance is refused even if its part is a right angle" {
+  expect parse("fixed 3 in from the top edge of the right angle") fails :fixed
+}
