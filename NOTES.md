@@ -60,6 +60,9 @@
 - A distance needs a width even if it keeps its number, so that a misspelled part can't go unswapped.
 - A whole distance inside `{fixed …}` is refused, since `fixed` was probably meant for its edge. So
   are fixed words that start with a length from the left or the right, as in `{fixed 3" from left}`.
+  The number may come before a later "from", as in `{fixed (from the top, 3 in from the left)}`.
+- In fixed words, "right angle" and "right angles" name no side only with a single space or hyphen.
+  So "right - angle", "right—angle" and "right-angled" still name one.
 - What comes between a number and a distance is judged as it's printed, on both hands' sheets. So a
   declaration or an invisible character doesn't part them, and `{fixed -}` is a hyphen. Likewise
   `5 {fixed ft}` is feet, and so is `{step} ft`.

@@ -123,7 +123,9 @@ width, and is swapped if it's one of a pair. A distance from the left or the rig
 width's unit, and no longer than it. A distance locates a point, so measure to a block's center, or
 mark which of its faces you mean, as in `its {left} face`. For something that's in the same place on
 both hands, mark only the direction: `3 in from the {fixed left} edge`. A distance inside
-`{fixed …}` is refused, since it could mean either.
+`{fixed …}` is refused, since it could mean either. Fixed words aren't a distance if no number comes
+before their "from", and a "right angle" names no side. So `{fixed (from left to right)}` and
+`{fixed 3 in from the top, at a right angle}` are printed as they're written.
 
 Keep other numbers apart from a distance that's recalculated. One from a fixed left or right edge,
 the sofa's included, is refused if it comes after an unmarked digit from 0 to 9, with nothing between

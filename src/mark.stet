@@ -144,10 +144,35 @@ fn resembles_distance(text: Str) -> Bool {
   words =
     unicode.split_where(lower, c => not unicode.is_letter(c)).filter(word => not word.is_empty())
   from = words.find("from") else return false
-  words[..from].all(word => unit_words.has(word))
-    and words[from..].any(
-      word => direction.parse_word(word) is some(found) and found.opposites.names_side
-    )
+  (_, measured) = unicode.split_prefix_where(lower, c => not is_number(c))
+  words[..from].all(word => unit_words.has(word)) and has_side_after_from(measured)
+}
+
+fn is_number(c: Char) -> Bool {
+  unicode.category(c) is :decimal_number | :letter_number | :other_number
+}
+
+fn has_side_after_from(lower: Str) -> Bool {
+  var rest = lower, is_after_from = false
+  while not rest.is_empty() {
+    (word, after) = unicode.split_prefix_where(rest, unicode.is_letter)
+    if word == "from" { is_after_from = true }
+
+    is_side = direction.parse_word(word) is some(found) and found.opposites.names_side
+    if is_after_from and is_side and not starts_with_right_angle(rest) { return true }
+    rest = unicode.split_prefix_where(after, c => not unicode.is_letter(c)).1
+  }
+
+  false
+}
+
+// It has just one space or hyphen, since "from the right - angle the bit" does name a side.
+fn starts_with_right_angle(lower: Str) -> Bool {
+  after = lower.strip_prefix("right") else return false
+  (gap, next) = unicode.split_prefix_where(after, c => not unicode.is_letter(c))
+  gap.char_list() is [c]
+    and (c.is_space() or c is '-' | '\u{2010}' | '\u{2011}')
+    and unicode.split_prefix_where(next, unicode.is_letter).0 is "angle" | "angles"
 }
 
 fn parse_length(text: Str) -> Length { length.parse(text.trim()) else fail Malformed.length }
