@@ -327,6 +327,13 @@ test "fixed words that only sound like a distance are printed as written" with s
   })
 }
 
+test "a fixed side of the sofa with a capital is refused, with its spelling" with scenarios {
+  with_tool(() => {
+    expect run_command("print -", input: "\{facing back}\n\{fixed Sofa left} takes the label.\n")
+      == CommandResult { exit_code: 1, stderr: "-:2:1: error: write this as \{fixed sofa left}\n" }
+  })
+}
+
 test "unmarked words are listed, and only check fails for them" with scenarios {
   with_tool(() => {
     input = "Go \{left},\nthen right."
