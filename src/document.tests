@@ -1,3 +1,5 @@
+import ./words
+
 fn reasons_for(text: Str) -> List<Text> {
   _ = read(text) catch e {
     return e.reasons.map(reason => "{reason.place.line}:{reason.place.column}: {reason.message}")
@@ -57,4 +59,21 @@ test "a spelling that couldn't be restored is refused, with the one to use" {
   expect reasons_for(`{Clock-Wise}`) == [`1:1: write this as {Clockwise}`]
   expect reasons_for(`{1-6/8 in from the left edge of the rail}`)
     == [`1:1: write this as {1 3/4 in from the left edge of the rail}`]
+}
+
+test "a fixed side of the sofa is never taken for plain words, however it's typed" {
+  sofa = each("s", "S") + each("o", "O") + each("f", "F") + each("a", "A")
+  gap = each(" ", "\u{a0}", "\u{202f}", " \u{a0}")
+  (left, right) = each(words.sides)
+  for side in [left, right.upper_ascii()] {
+    typed = "\{fixed {sofa}{gap}{side}}"
+    proper = "\{fixed sofa {side}}"
+    expect reasons_for(typed) == if typed == proper { [] } else { ["1:1: write this as {proper}"] }
+  }
+}
+
+test "other fixed words about the sofa stay plain" {
+  plain =
+    each("sofa", "Sofa") + each("", " left corner", "\u{a0}left corner", " top", " LH", "s left")
+  expect read("\{fixed {plain}}").map(piece => piece.content) == [:mark(:fixed(plain))]
 }
