@@ -55,7 +55,8 @@
 - A measured name that has a direction in it and no pair, such as the `right-angle bracket`, is
   listed until the part is renamed.
 - `{fixed sofa left corner}` is plain fixed words, and is printed as "sofa left corner". Only
-  `{fixed sofa left} corner` is printed as the worker's hand.
+  `{fixed sofa left} corner` is printed as the worker's hand. `{fixed sofa left}` with other capitals in
+  "sofa", or another kind of space, is refused with that spelling.
 - A facing never changes what flips, but only which hand a side of the sofa is printed as.
 - A distance needs a width even if it keeps its number, so that a misspelled part can't go unswapped.
 - A whole distance inside `{fixed …}` is refused, since `fixed` was probably meant for its edge. So

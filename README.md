@@ -219,12 +219,13 @@ writing if either fails: the mirrored text is accepted and reads back as the mir
 mirroring it gives back the input byte for byte.
 
 **Also only tested**
-- Refusing a partly marked turn, a distance inside `{fixed …}`, or a number that runs into a distance.
+- Refusing a partly marked turn, a distance inside `{fixed …}`, a near miss such as `{fixed Sofa left}`,
+  or a number or feet that run into a distance.
 - Refusing a passage whose mark is unmatched or shares its line, or whose file declares no hand.
 - Refusing a file for a mistake on the sheet that wasn't asked for.
 - Accepting every sound passage and step name.
-- Listing paired parts, and directions that have spaces, hyphens or line breaks in them, and listing
-  nothing else.
+- Listing paired parts, with or without a marked direction in their names, and directions that have
+  spaces, hyphens or line breaks in them, and listing nothing else.
 - The messages, their lines and columns, and the exit code of a run that fails.
 - Reading and writing the files. That includes that `-o` writes each file all or nothing and never
   replaces the input, and what a failed `--hand both` leaves.

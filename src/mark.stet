@@ -44,9 +44,9 @@ pub fn parse(inside: Str) -> Mark {
   if body.get(0) is some(first) and first.is_digit() { return :distance(parse_distance(body)) }
 
   match body.cut(' ') {
-    ("fixed", some(words)) => match direction.parse(body) {
+    ("fixed", some(words)) => match parse_sofa_side(words) {
       // The sofa's side isn't printed as it's written, even if it never flips.
-      some(found) if found.heading is :sofa(_) => :direction(found)
+      some(found) => :direction(Direction { ..found, is_fixed: true })
       // As plain words it would stay put, where the writer probably meant to fix just its edge.
       _ if is_distance(words) or resembles_distance(words) => fail Malformed.fixed
       else => :fixed(words)
@@ -108,6 +108,12 @@ pub fn Mark.is_declaration(self) -> Bool { self is :pair(_, _) | :width(_, _) | 
 
 pub fn Distance.phrase(self, edge: Str) -> Text {
   "{@length.text()} from the {edge} {@noun.name} of the {@part}"
+}
+
+// It reads "Sofa left" too, and any kind of space, so that a refusal can give the spelling to use.
+fn parse_sofa_side(text: Str) -> Direction? {
+  [sofa, side] = unicode.words(text) else return none
+  if sofa.equals_no_case_ascii("sofa") { direction.parse("sofa {side}") } else { none }
 }
 
 fn parse_distance(body: Str) -> Distance {
