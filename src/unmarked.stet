@@ -322,6 +322,10 @@ fn line_break_size(text: [Char]) -> Size {
 // A fixed direction is left out, and so is one in a passage, since those are as the writer wants
 // them.
 fn direction_marks(original: Instructions) -> DirectionMarks {
+  // Most files have no name that a direction could spell, and needn't pay for this.
+  names = original.known.handed_names().map(name => as_compared(name.char_list()))
+  if not names.any(name => markable.any(word => name.contains(word))) { return DirectionMarks() }
+
   var marks = DirectionMarks(), start = 0
   for at, piece in original.pieces {
     size = searched_text(piece, original.known).size

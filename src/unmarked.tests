@@ -316,6 +316,14 @@ test "that holds however many words and marks it has" (segments: Segments) {
   expect_partner_or_listing(segments, each(" ", "/"), each("", " 2"))
 }
 
+test "any word that flips may spell a name, even one that's declared with spaces in that word" {
+  (left, right) = each(words.opposites)
+  word = each(left, right)
+  name = each(word, word.char_list().map(c => "{c}").join(" ").upper_ascii())
+  expect listed("\{pair {name} 1 | other}\n\{{word}} 1")
+    == ["2:1 unmarked handed part \"{word} 1\""]
+}
+
 const marked_pairs = `{hand left} {pair LH-100 | RH-200} {pair left arm | right arm}`
 
 test "a name with a marked direction is found and compared in any capitals, however it's broken" {
