@@ -68,7 +68,8 @@
   declaration or an invisible character doesn't part them, and `{fixed -}` is a hyphen. Likewise
   `5 {fixed ft}` is feet, and so is `{step} ft`.
 - A metric length with no exact decimal is written as a fraction, as in `3 1/3 mm`.
-- A declaration that shares its line with printed text parts a turn or a name, as any other mark does.
+- A declaration that shares its line with printed text parts a turn or a name, as other marks do. The
+  exception is a direction mark, which may be part of a name.
 - A direction or a name that's wrapped into or out of a passage is listed whole, where it starts.
 - What starts at one place on both sheets is listed once, as it reads where it reaches further.
 - A distance from a fixed edge is refused after a number even in a passage, where it isn't
