@@ -1,12 +1,5 @@
 # Notes
 
-## Open questions
-- Should a paired name be listed if its only marks are directions that never flip? With
-  `{pair top A | top B}`, both sheets print `{top} A` as "top A". The owner asked only for marks that
-  flip, so it isn't listed, just as `{fixed LH}-100` isn't.
-- Is `{sofa left}` one of the "plain direction marks" that may spell a paired name? It's taken to be,
-  since `{sofa left} post 7` would otherwise break rule 13.
-
 ## Rules that must always hold
 1. If one hand is accepted, so is the other, and mirroring twice gives me back my marked text, byte
    for byte.
@@ -42,9 +35,10 @@
 - Where several paired names start at one place, the longest is listed, and it takes in the others.
 - A paired part's name isn't swapped inside a longer name in a mark, as in a distance on the
   `LA-100 cleat`. It's listed until that part has a pair of its own.
-- A name is spelled from whole direction marks, by their words as they're written. So `{sofa left} post`
-  is "left post" whatever the facing, and `{left} {front} leg` is "left front leg". A name that appears
-  only after the flip, as LH-100 does from `{RH}-100`, isn't listed.
+- A paired name may be spelled with whole direction marks, a side of the sofa included, by their words
+  as they're written. So `{sofa left} post` is "left post" whatever the facing, and `{left} {front} leg`
+  is "left front leg". A name that appears only after the flip, as LH-100 does from `{RH}-100`, isn't
+  listed.
 - A flip may give the partner in other capitals, or with other spaces and hyphens, unless that spelling
   is just another paired part's name.
 - Inside a turn or a name, an invisible character such as a zero-width space counts as a hyphen.
