@@ -1,9 +1,9 @@
 // Tests whole manuals against a model, which writes each hand's sheet without reading any marks.
 import ./document
+import ./helpers { Sheets }
 import ./instructions
 import ./sheet
 
-type Sheets = both | left | right
 type Name = glue | hook | bolt
 
 type Line =

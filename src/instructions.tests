@@ -1,4 +1,5 @@
-import ./words { Capitals }
+import ./helpers { Capitals }
+import ./words
 
 fn mirrored(text: Str) -> Text { read(text).mirrored_text() }
 

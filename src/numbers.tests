@@ -1,7 +1,7 @@
 // These read the two hands' sheets as a worker would, to see whether a number joins a distance.
+import ./helpers { Capitals, Sheets, line_for }
 import ./instructions
 import ./sheet
-import ./words
 
 // What may come between a number and a distance. The only N in a text is the one for its number.
 table Between | text: Str {
@@ -88,7 +88,7 @@ test "that holds whatever comes on either side of a unit for feet" {
 }
 
 test "each unit for feet is refused in any capitals, but only whole and after a number" {
-  unit = each(words.Capitals.all).apply(each(foot_units))
+  unit = each(Capitals.all).apply(each(foot_units))
   gap = each("", " ", "-\n")
   distance = `{3 in from the fixed left end of the rail}`
   expect is_refused("5{each("", " ")}{unit}{gap}{distance}")
@@ -113,9 +113,9 @@ test "only an unmarked digit from 0 to 9 counts as a number" {
 }
 
 test "a number and a distance meet only on a sheet that has both" {
-  (one, other) = (each("left", "right", "both"), each("left", "right", "both"))
-  number = words.for_hand(one, "Drill hole 2")
-  distance = words.for_hand(other, `{3 in from the fixed left end of the rail}`)
+  (one, other) = (each(Sheets.all), each(Sheets.all))
+  number = line_for(one, "Drill hole 2")
+  distance = line_for(other, `{3 in from the fixed left end of the rail}`)
   expect is_refused("\{hand {each("left", "right")}}\n{number}{distance}")
-    == (one == other or one == "both" or other == "both")
+    == (one == other or one == :both or other == :both)
 }

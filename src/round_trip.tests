@@ -1,6 +1,7 @@
 // Tests that mirroring twice restores text that has every kind of mark, however it's spelled.
+import ./helpers { Capitals, line_for }
 import ./instructions
-import ./words { Capitals }
+import ./words
 
 fn mirrored(text: Str) -> Text { instructions.read(text).mirrored_text() }
 
@@ -74,8 +75,8 @@ fn Item.text(self) -> Text {
     :hand => `{hand right}`
     :step => `{step}, `
     :see(part) => "\{see {part.label}}, "
-    :passage(is_left, frame, choice) => "\n" + words.for_hand(
-      if is_left { "left" } else { "right" },
+    :passage(is_left, frame, choice) => "\n" + line_for(
+      if is_left { :left } else { :right },
       "\{{frame.prefix}{choice.among(words.sides)}}",
     )
   }

@@ -1,4 +1,5 @@
-import ./words { Capitals }
+import ./helpers { Capitals }
+import ./words
 
 fn printed(marked: Str) -> Text { text(instructions.read(marked)) }
 

@@ -1,7 +1,7 @@
+import ./helpers { Sheets, either_hand, line_for }
 import ./instructions
 import ./sheet
 import ./unmarked
-import ./words { for_hand }
 
 fn printed(text: Str) -> Text { sheet.text(instructions.read(text)) }
 
@@ -26,27 +26,29 @@ test "names are compared exactly, and are never mirrored or listed" {
 }
 
 test "a name is refused the second time that it's on one sheet" {
-  (one, other) = (each("left", "right", "both"), each("left", "right", "both"))
+  (one, other) = (each(Sheets.all), each(Sheets.all))
   text =
-    "\{hand {each("left", "right")}}\n" + for_hand(one, `{step a}`) + for_hand(other, ` {step a}`)
+    "\{hand {each("left", "right")}}\n" + line_for(one, `{step a}`) + line_for(other, ` {step a}`)
   line = text.cut_text(` {step a}`).0.count("\n") + 1
   expect reasons_for(text) == match (one, other) {
-    ("left", "right") | ("right", "left") => []
-    ("both", "both") => [`3:2: the sheet already has a step named "a"; give this one another name`]
+    (:left, :right) | (:right, :left) => []
+    (:both, :both) => [`3:2: the sheet already has a step named "a"; give this one another name`]
     else => {
-      hand = if one == "both" { other } else { one }
-      ["{line}:2: the {hand}-hand sheet already has a step named \"a\"; give this one another name"]
+      hand = if one == :both { other } else { one }
+      [
+        "{line}:2: the {hand.name}-hand sheet already has a step named \"a\"; give this one another name",
+      ]
     }
   }
 }
 
 test "a reference is refused if it's on a sheet that doesn't have its step" {
-  (reference, step) = (each("left", "right", "both"), each("left", "right"))
+  (reference, step) = (each(Sheets.all), each(either_hand))
   text = "\{hand {each("left", "right")}}\n"
-    + for_hand(reference, `{see a}`)
-    + for_hand(step, `{step a}`)
-  line = if reference == "both" { 2 } else { 3 }
-  lacking = if step == "left" { "right" } else { "left" }
+    + line_for(reference, `{see a}`)
+    + line_for(step, `{step a}`)
+  line = if reference == :both { 2 } else { 3 }
+  lacking = if step == :left { "right" } else { "left" }
   advice = `has no step named "a"; name one with {step a}, or take this reference off that sheet`
   expect reasons_for(text)
     == if reference == step { [] } else { ["{line}:1: the {lacking}-hand sheet {advice}"] }

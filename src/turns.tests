@@ -1,4 +1,4 @@
-import ./words { Capitals }
+import ./helpers { Capitals, Sheets, breaks, line_for }
 
 fn is_refused(text: Str) -> Bool {
   pieces = document.read(text)
@@ -40,19 +40,19 @@ test "a prefix that's wrapped at the end of a line is still part of the turn" {
 test "a prefix is part of the turn wherever it's broken, unless it's the end of a longer word" {
   prefix = each("counter", "Anti", "CONTRA")
   at = each(1..=prefix.size)
-  broken = prefix[..at] + each(words.breaks) + prefix[at..]
+  broken = prefix[..at] + each(breaks) + prefix[at..]
   expect is_refused("Turn it {broken}{each("", "-", " ")}\{clockwise}")
   expect not is_refused("Turn it en{broken} \{clockwise}")
 }
 
 test "a prefix and a turn meet only on a sheet that has both" {
-  (one, other) = (each("left", "right", "both"), each("left", "right", "both"))
-  expect is_refused(words.for_hand(one, "counter-") + words.for_hand(other, `{clockwise}`))
-    == (one == other or one == "both" or other == "both")
+  (one, other) = (each(Sheets.all), each(Sheets.all))
+  expect is_refused(line_for(one, "counter-") + line_for(other, `{clockwise}`))
+    == (one == other or one == :both or other == :both)
 }
 
 test "a prefix is part of the turn across lines that either sheet leaves out" {
-  (left, right) = (words.for_hand("left", "sink it,"), words.for_hand("right", `{up}`))
+  (left, right) = (line_for(:left, "sink it,"), line_for(:right, `{up}`))
   unprinted = each(left, right, " \{hand left}\n", "\{pair a | b} \{width a = 1 in}\r\n")
   expect is_refused("counter-\n{unprinted}\{clockwise}")
   expect not is_refused("counter-\n{left}{right}\{clockwise}")

@@ -1,5 +1,6 @@
+import ./helpers { Capitals, Sheets, breaks, either_hand, line_for }
 import ./sheet
-import ./words { Capitals, for_hand }
+import ./words
 
 fn listed(text: Str) -> List<Text> {
   remarks(instructions.read(text))
@@ -131,7 +132,7 @@ test "a turn or a paired part is listed once and whole, wherever it's broken" {
 
   // A break takes the place of a space or a hyphen, if there's one.
   broken = Text.from_chars(chars[..at]).trim_end_chars(ascii_set(" -"))
-    + each(words.breaks)
+    + each(breaks)
     + Text.from_chars(chars[at..]).trim_start_chars(ascii_set(" -"))
   last_line = broken.count("\n") + 3
   expect listed("\{pair LA-100 | côté B}\n\{up} {broken}.\nGo left.") == [
@@ -243,7 +244,7 @@ const either_file =
 
 test "nothing in a passage is listed, and what's around it is listed once" {
   inside = each("left, L/H, LA-100", "clock-\nwise", `{1 in from the top edge of the left post}`)
-  passage = for_hand(each("left", "right"), inside)
+  passage = line_for(each(either_hand), inside)
   expect listed("{either_file}\nleft.\n{passage}é RA-100") == [
     `2:1 unmarked direction "left"`,
     "{3 + passage.count("\n")}:3 unmarked handed part \"RA-100\"",
@@ -253,7 +254,7 @@ test "nothing in a passage is listed, and what's around it is listed once" {
 test "a direction or a name is listed once if it meets across lines that a sheet leaves out" {
   (kind, start, end) =
     each(("direction", "clock-", "wise"), ("direction", "L/", "H"), ("handed part", "LA-", "100"))
-  (left, right) = (for_hand("left", "x"), for_hand("right", `{up}`))
+  (left, right) = (line_for(:left, "x"), line_for(:right, `{up}`))
   unprinted = each(left, right, "\{only left}\n \{end only} \n", "\{hand left} \{pair a | b}\r\n")
   expect listed("{either_file}\nGo {start}\n{unprinted}{end}")
     == ["2:4 unmarked {kind} \"{start} {end}\""]
@@ -261,10 +262,10 @@ test "a direction or a name is listed once if it meets across lines that a sheet
 }
 
 test "what's wrapped into or out of a passage is listed, but not from one passage to another" {
-  (one, other) = (each("left", "right", "both"), each("left", "right", "both"))
-  line = if one == "both" { 2 } else { 3 }
-  expect listed("{either_file}\n{for_hand(one, "clock-")}\n{for_hand(other, "wise")}")
-    == if one == "both" or other == "both" {
+  (one, other) = (each(Sheets.all), each(Sheets.all))
+  line = if one == :both { 2 } else { 3 }
+  expect listed("{either_file}\n{line_for(one, "clock-")}\n{line_for(other, "wise")}")
+    == if one == :both or other == :both {
       ["{line}:1 unmarked direction \"clock- wise\""]
     } else {
       []
@@ -272,7 +273,7 @@ test "what's wrapped into or out of a passage is listed, but not from one passag
 }
 
 test "where the sheets read differently, each place is listed once" {
-  passage = for_hand(each("left", "right"), "x")
+  passage = line_for(each(either_hand), "x")
   expect listed("{either_file}\narm\n{passage}post") == [`2:1 unmarked handed part "arm post"`]
   expect listed("{either_file}\nanti-\n{passage}clockwise")
     == [`2:1 unmarked direction "anti- clockwise"`, `6:1 unmarked direction "clockwise"`]
@@ -327,7 +328,7 @@ test "any word that flips may spell a name, even one that's declared with spaces
 const marked_pairs = `{hand left} {pair LH-100 | RH-200} {pair left arm | right arm}`
 
 test "a name with a marked direction is found and compared in any capitals, however it's broken" {
-  gap = each(words.breaks + ["", "\n\{pair a | b}\n", "\n{for_hand(each("left", "right"), "x")}"])
+  gap = each(breaks + ["", "\n\{pair a | b}\n", "\n{line_for(each(either_hand), "x")}"])
   capitals = each(Capitals.all)
   expect listed("{marked_pairs}\n\{{capitals.apply("left")}}{gap}ARM") == []
 
@@ -342,7 +343,7 @@ test "a name with a marked direction is found and compared in any capitals, howe
 }
 
 test "a name isn't listed for a mark that doesn't flip, or inside a longer word" {
-  passage = for_hand(each("left", "right"), `{LH}-100 {LH}-`)
+  passage = line_for(each(either_hand), `{LH}-100 {LH}-`)
   text = each(`{fixed LH}-100`, `x{LH}-100`, `{LH}-1000`, `{LH}.100`, `{top} A`, "{passage}100")
   expect listed("{marked_pairs} \{pair top A | top B}\n{text}") == []
 }

@@ -35,31 +35,3 @@ pub const other_spellings: List<Text> = [
 
 // So do these, which may also end in a full stop.
 pub const abbreviations: List<Text> = ["l/h", "r/h", "l.h", "r.h", "c.w", "c.c.w"]
-
-pub type Capitals = lower | first | upper
-
-pub fn Capitals.apply(self, word: Str) -> Text {
-  match self {
-    :lower => word
-    :first => word.first_bytes(1).upper_ascii() + word.trim_prefix(word.first_bytes(1))
-    :upper => word.upper_ascii()
-  }
-}
-
-// What an editor or a word processor may leave where it breaks a word, or keeps it from breaking.
-pub const breaks: List<Text> = [
-  "-\n",
-  "-\r\n   ",
-  "\n",
-  "\u{ad}",
-  "\u{ad}\n",
-  "\u{200b}",
-  "\u{2060}",
-  "\u{a0}",
-  "\u{2011}",
-]
-
-// A line for the "left" or the "right" sheet, or for "both".
-pub fn for_hand(hand: Str, line: Str) -> Text {
-  if hand == "both" { "{line}\n" } else { "\{only {hand}}\n{line}\n\{end only}\n" }
-}
