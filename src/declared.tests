@@ -1,10 +1,4 @@
-fn reasons_for(text: Str) -> List<Text> {
-  _ = parts(document.read(text)) catch e {
-    return e.reasons.map(reason => "{reason.place.line}: {reason.message}")
-  }
-
-  []
-}
+import ./helpers { reasons_for }
 
 test "a later declaration leaves the earlier ones as they were" {
   known = parts(
@@ -25,10 +19,10 @@ test "each contradiction is reported on the line that makes it" {
     `{width b = 1 mm}`,
   ].join("\n")
   expect reasons_for(text) == [
-    `2: "e" can't be paired with itself`,
-    `3: "b" is already paired with "a"`,
-    `4: "c" and "d" can't be a pair, since their widths differ`,
-    `5: "b" is already known to be 1 in wide`,
+    `2:1: "e" can't be paired with itself`,
+    `3:1: "b" is already paired with "a"`,
+    `4:1: "c" and "d" can't be a pair, since their widths differ`,
+    `5:1: "b" is already known to be 1 in wide`,
   ]
 }
 

@@ -1,12 +1,5 @@
+import ./helpers { reasons_for }
 import ./words
-
-fn reasons_for(text: Str) -> List<Text> {
-  _ = read(text) catch e {
-    return e.reasons.map(reason => "{reason.place.line}:{reason.place.column}: {reason.message}")
-  }
-
-  []
-}
 
 table Fragment    | text: Str {
   word            | "é left"
@@ -68,7 +61,8 @@ test "a fixed side of the sofa is never taken for plain words, however it's type
   for side in [left, right.upper_ascii()] {
     typed = "\{fixed {sofa}{gap}{side}}"
     proper = "\{fixed sofa {side}}"
-    expect reasons_for(typed) == if typed == proper { [] } else { ["1:1: write this as {proper}"] }
+    expect reasons_for("\{facing front}\n{typed}")
+      == if typed == proper { [] } else { ["2:1: write this as {proper}"] }
   }
 }
 

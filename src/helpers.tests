@@ -1,4 +1,19 @@
-// Ways to write marked text, for any module's tests.
+// Ways to write marked text and to see what becomes of it, for any module's tests.
+import ./instructions
+import ./sheet
+
+// Each mistake that the text is refused for, as "LINE:COLUMN: MESSAGE".
+pub fn reasons_for(text: Str) -> List<Text> {
+  _ = instructions.read(text) catch e {
+    return e.reasons.map(reason => "{reason.place.line}:{reason.place.column}: {reason.message}")
+  }
+
+  []
+}
+
+pub fn printed(text: Str) -> Text { sheet.text(instructions.read(text)) }
+
+pub fn mirrored(text: Str) -> Text { instructions.read(text).mirrored_text() }
 
 pub type Capitals = lower | first | upper
 

@@ -1,7 +1,5 @@
-import ./helpers { Capitals }
+import ./helpers { Capitals, mirrored }
 import ./words
-
-fn mirrored(text: Str) -> Text { read(text).mirrored_text() }
 
 test "only the marks change" {
   expect mirrored("") == ""

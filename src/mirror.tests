@@ -8,7 +8,7 @@ fn workshop() -> Parts {
   known
 }
 
-fn mirrored(body: Str) -> Mark { of_mark(mark.parse(body), workshop()) }
+fn mirrored_mark(body: Str) -> Mark { of_mark(mark.parse(body), workshop()) }
 
 test "these marks are each other's mirror images" {
   (one, other) = each(
@@ -25,8 +25,8 @@ test "these marks are each other's mirror images" {
       "600 mm from the fixed top edge of the RA-100",
     ),
   )
-  expect mirrored(one) == mark.parse(other)
-  expect mirrored(other) == mark.parse(one)
+  expect mirrored_mark(one) == mark.parse(other)
+  expect mirrored_mark(other) == mark.parse(one)
 }
 
 test "a distance from a fixed edge is recalculated exactly" {
@@ -39,19 +39,22 @@ test "a distance from a fixed edge is recalculated exactly" {
     ("0.1 cm", "0.2 cm", "plate"),
   )
   origin = "from the fixed {each("left", "right", "sofa left")} edge of the {part}"
-  expect mirrored("{before} {origin}").text() == "\{{after} {origin}}"
+  expect mirrored_mark("{before} {origin}").text() == "\{{after} {origin}}"
 }
 
 test "these marks never change" {
   body =
     each("fixed clockwise", "fixed sofa left", "up", "facing back", "pair a | b", "width a = 1 in")
-  expect mirrored(body) == mark.parse(body)
+  expect mirrored_mark(body) == mark.parse(body)
 }
 
 test "a mark that has no mirror image is refused" {
   edge = each("fixed left", "left")
-  expect mirrored("part rail") fails :unpaired("rail")
-  expect mirrored("1/2 in from the {edge} edge of the slat") fails :no_width("slat")
-  expect mirrored("5 mm from the {edge} edge of the rail") fails :other_unit("rail", _)
-  expect mirrored("72 33/64 in from the {edge} edge of the rail") fails :off_the_part("rail", _)
+  expect mirrored_mark("part rail") fails :unpaired("rail")
+  expect mirrored_mark("1/2 in from the {edge} edge of the slat") fails :no_width("slat")
+  expect mirrored_mark("5 mm from the {edge} edge of the rail") fails :other_unit("rail", _)
+  expect mirrored_mark("72 33/64 in from the {edge} edge of the rail") fails :off_the_part(
+    "rail",
+    _,
+  )
 }

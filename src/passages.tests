@@ -1,15 +1,4 @@
-import ./instructions
-
-// Each is the place of a mistake, and the start of what's said about it.
-fn reasons_for(text: Str) -> List<Text> {
-  _ = instructions.read(text) catch e {
-    return e.reasons.map(
-      reason => "{reason.place.line}:{reason.place.column}: {reason.message.cut(';').0}"
-    )
-  }
-
-  []
-}
+import ./helpers { reasons_for }
 
 test "a passage's marks may have blanks beside them, and the hand may come later" {
   blank = each("", " \t", "\r", "\u{a0}", "\u{feff}")
@@ -31,17 +20,22 @@ test "neither mark may share its line" {
 test "a passage needs a hand, and has to be closed before the next one and the end" {
   (open, close) = ("\{only {each("left", "right")}}\n", " \{end only}\n")
   hand = `{hand left}`
-  expect reasons_for(open + close) == ["1:1: a passage needs the file's own hand"]
-  expect reasons_for(open + open + close + hand) == ["2:1: this passage is inside another"]
-  expect reasons_for("{hand}\n" + open + close + open) == ["4:1: this passage is never closed"]
-  expect reasons_for(open + close + close + hand) == ["3:2: this closes no passage"]
-  expect reasons_for(close) == ["1:2: this closes no passage"]
+  expect reasons_for(open + close)
+    == [`1:1: a passage needs the file's own hand; declare {hand left} or {hand right}`]
+  expect reasons_for(open + open + close + hand)
+    == [`2:1: this passage is inside another; close that one first with {end only}`]
+  expect reasons_for("{hand}\n" + open + close + open)
+    == [`4:1: this passage is never closed; put {end only} after its last line`]
+
+  stray = `this closes no passage; remove it, or open one with {only left} or {only right}`
+  expect reasons_for(open + close + close + hand) == ["3:2: {stray}"]
+  expect reasons_for(close) == ["1:2: {stray}"]
 }
 
 test "nothing is declared inside a passage, even if it's a repeat" {
   declaration = each(`{hand left}`, `{pair a | b}`, `{width a = 1 in}`)
   expect reasons_for("\{hand left}{declaration}\n\{only right}\nGo {declaration}\n\{end only}")
-    == ["3:4: a declaration holds for both hands"]
+    == ["3:4: a declaration holds for both hands; move this one out of the passage"]
 }
 
 test "a passage may change the facing, but has to end with the one that it began with" {
@@ -49,18 +43,15 @@ test "a passage may change the facing, but has to end with the one that it began
   passage = "\{only {each("left", "right")}}\n"
     + "\{facing {inside.label}} \{facing {last.label}}\n\{end only}\n"
   text = "\{hand left} \{facing front} \{facing {before.label}}\n{passage}\{only left}\n\{end only}"
-  expect reasons_for(text)
-    == if last == before {
-      []
-    } else {
-      ["4:1: a passage has to end with the facing that it began with"]
-    }
+  message = "a passage has to end with the facing that it began with; "
+    + "put \{facing {before.label}} before this line"
+  expect reasons_for(text) == if last == before { [] } else { ["4:1: {message}"] }
 }
 
 test "a passage can't have the first facing, or a side of the sofa before it" {
   (open, close) = ("\{hand left}\n\{only {each("left", "right")}}\n", "\n\{end only}\n")
   expect reasons_for(open + `{facing front}` + close + `{facing front}`)
-    == ["3:1: a passage can't have the first facing"]
+    == ["3:1: a passage can't have the first facing; say what the worker faces before it opens"]
   expect reasons_for(open + `{sofa left}` + close) is [reason]
     and reason.starts_with("3:1: say what")
 }

@@ -1,9 +1,6 @@
 // Tests that mirroring twice restores text that has every kind of mark, however it's spelled.
-import ./helpers { Capitals, line_for }
-import ./instructions
+import ./helpers { Capitals, line_for, mirrored }
 import ./words
-
-fn mirrored(text: Str) -> Text { instructions.read(text).mirrored_text() }
 
 // Some of the names have words in them that the parser looks for.
 table Part | label: Str        | partner: Str            | unit: Str {

@@ -1,10 +1,8 @@
-import ./helpers { Capitals }
+import ./helpers { Capitals, mirrored, printed }
 import ./words
 
-fn printed(marked: Str) -> Text { text(instructions.read(marked)) }
-
 test "only the sofa's sides depend on what the worker faces, and only unfixed ones on the hand" {
-  (facing, original, mirrored) = each(
+  (facing, original, image) = each(
     ("front", "left Left left cw", "right Right left ccw"),
     ("back", "left Right right cw", "right Left right ccw"),
     ("upturned", "left Right right cw", "right Left right ccw"),
@@ -12,7 +10,7 @@ test "only the sofa's sides depend on what the worker faces, and only unfixed on
   )
   marked = "\{facing {facing}}\n" + `{left} {sofa Left} {fixed sofa left} {cw}`
   expect printed(marked).lines()[1] == original
-  expect printed(instructions.read(marked).mirrored_text()).lines()[1] == mirrored
+  expect printed(mirrored(marked)).lines()[1] == image
 }
 
 test "each word for a side of the sofa is printed as the hand that it's on" {
@@ -90,7 +88,7 @@ fn drilled(line: Str, stance: Stance, width: Int) -> Int {
 test "the two hands' workers drill holes that mirror each other" (holes: List<Hole>, width: u16) {
   marked = "\{width rail = {millimeters(width)}}\n" + holes.map(hole => hole.marked(width)).join("")
   one = printed(marked)
-  other = printed(instructions.read(marked).mirrored_text())
+  other = printed(mirrored(marked))
   for at, hole in holes {
     position = drilled(one.lines()[2 * at + 1], hole.stance, width)
     expect drilled(other.lines()[2 * at + 1], hole.stance, width) == width - position

@@ -1,17 +1,6 @@
-import ./helpers { Sheets, either_hand, line_for }
+import ./helpers { Sheets, either_hand, line_for, mirrored, printed, reasons_for }
 import ./instructions
-import ./sheet
 import ./unmarked
-
-fn printed(text: Str) -> Text { sheet.text(instructions.read(text)) }
-
-fn reasons_for(text: Str) -> List<Text> {
-  _ = instructions.read(text) catch e {
-    return e.reasons.map(reason => "{reason.place.line}:{reason.place.column}: {reason.message}")
-  }
-
-  []
-}
 
 test "steps count from 1 with no hand declared, and a reference may come before its step" {
   expect printed("\{see b}, \{step a}. \{step}\n\{step b} \{see a}") == "3, 1. 2\n3 1"
@@ -21,7 +10,7 @@ test "steps count from 1 with no hand declared, and a reference may come before 
 test "names are compared exactly, and are never mirrored or listed" {
   text = `{pair LA | RA}{step LA} {step RA} {step left} {step Left} {see LA} {see Left}`
   expect printed(text) == "1 2 3 4 1 4"
-  expect instructions.read(text).mirrored_text() == text
+  expect mirrored(text) == text
   expect unmarked.find(instructions.read(text)).is_empty()
 }
 
