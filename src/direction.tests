@@ -15,7 +15,9 @@ test "a direction keeps its capitals and its frame of reference" {
   expect parse(text)?.text() == text
 }
 
-test "other words aren't directions" { expect parse(each("", "bright", "left ", "fixed")) is none }
+test "a near miss isn't read as a direction" {
+  expect parse(each("", "bright", "left ", "fixed")) is none
+}
 
 test "only a side can be the sofa's" {
   expect parse(each("sofa clockwise", "sofa LAF", "sofa top")) is none

@@ -66,7 +66,7 @@ test "a fixed side of the sofa is never taken for plain words, however it's type
   }
 }
 
-test "other fixed words about the sofa stay plain" {
+test "fixed words about the sofa stay plain unless they're just one of its sides" {
   plain =
     each("sofa", "Sofa") + each("", " left corner", "\u{a0}left corner", " top", " LH", "s left")
   expect read("\{fixed {plain}}").map(piece => piece.content) == [:mark(:fixed(plain))]

@@ -5,7 +5,7 @@ test "a length in its usual spelling is written as it was read" {
   expect respelled(text) == text
 }
 
-test "other spellings are read exactly" {
+test "a length is read exactly from spellings that are never written" {
   expect respelled("12-6/16 in") == "12 3/8 in"
   expect respelled("99/8 in") == "12 3/8 in"
   expect respelled("012.375 in") == "12 3/8 in"

@@ -663,7 +663,8 @@ test "two runs that write both sheets don't leave one from each revision" with s
   })
 }
 
-test "nor do they if one reaches the sheets by links from another folder" with scenarios {
+test "two runs leave one revision if one reaches the sheets by links from elsewhere"
+    with scenarios {
   with_tool(() => {
     write_file("revised", `{hand left}Go {left}.`)
     write_file("line/sofa-left.txt", last_revision)

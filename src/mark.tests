@@ -117,7 +117,7 @@ test "fixed words are a distance just if they have a number before from, and a s
   }
 }
 
-test "a later from may be the one with the number" {
+test "in fixed words, the number may come before a later from" {
   expect parse("fixed (from the top, 3 in from the left)") fails :fixed
 
   words = "(from left to right, 2 from each box)"

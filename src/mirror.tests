@@ -10,7 +10,7 @@ fn workshop() -> Parts {
 
 fn mirrored_mark(body: Str) -> Mark { of_mark(mark.parse(body), workshop()) }
 
-test "these marks are each other's mirror images" {
+test "sides, turns, parts, hands and distances each mirror to their opposite, and back" {
   (one, other) = each(
     ("left", "right"),
     ("sofa Leftmost", "sofa Rightmost"),
@@ -42,7 +42,7 @@ test "a distance from a fixed edge is recalculated exactly" {
   expect mirrored_mark("{before} {origin}").text() == "\{{after} {origin}}"
 }
 
-test "these marks never change" {
+test "fixed and unhanded directions, facings, pairs and widths never change" {
   body =
     each("fixed clockwise", "fixed sofa left", "up", "facing back", "pair a | b", "width a = 1 in")
   expect mirrored_mark(body) == mark.parse(body)

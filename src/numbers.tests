@@ -81,9 +81,13 @@ test "both hands are refused just when a number would run into a distance on eit
   expect_refusal_to_match_sheets([each(Between.all), each(Between.all)])
 }
 
-test "that holds however much comes between them" (gap: Gap) { expect_refusal_to_match_sheets(gap) }
+test "a refusal matches both sheets, however much is between the number and the distance" (
+  gap: Gap,
+) {
+  expect_refusal_to_match_sheets(gap)
+}
 
-test "that holds whatever comes on either side of a unit for feet" {
+test "a refusal matches both sheets, whatever is on either side of a unit for feet" {
   expect_refusal_to_match_sheets([each(Between.all), :feet, each(Between.all)])
 }
 

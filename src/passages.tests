@@ -6,7 +6,7 @@ test "a passage's marks may have blanks beside them, and the hand may come later
   expect reasons_for("{passage}\n\{hand left}\n{passage}") == []
 }
 
-test "neither mark may share its line" {
+test "a mark that opens or closes a passage may not share its line" {
   other = each("x", `{{`, `{up}`, `{fixed -}`)
   message = "put this mark on a line of its own"
   expect reasons_for("\{hand left}\n\{only left} {other}\n\{end only}{other}")

@@ -12,9 +12,11 @@ test "a turn whose prefix is left outside the mark is refused" {
   expect is_refused("Turn it {prefix}{gap}\{{each("clockwise", "Counterclockwise", "CW")}}.")
 }
 
-test "so is one that touches any other letter" { expect is_refused(each(`a{cw}`, `C{CW}`)) }
+test "a turn that touches any letter from A to Z is refused" {
+  expect is_refused(each(`a{cw}`, `C{CW}`))
+}
 
-test "marking the prefix as fixed doesn't hide it" {
+test "marking a turn's prefix as fixed doesn't hide it" {
   prefix = each(`{fixed counter}-`, `{fixed counter-}`, `{fixed counter-} `, `{fixed anti}`)
   expect is_refused(prefix + `{clockwise}`)
 }

@@ -313,7 +313,9 @@ test "a name with marked directions is listed just when the other sheet lacks it
   expect_partner_or_listing([each(Segment.all), each(Segment.all)], each(" ", "-"), each("", "2"))
 }
 
-test "that holds however many words and marks it has" (segments: Segments) {
+test "a name of many words and marks is listed just when the other sheet lacks its partner" (
+  segments: Segments,
+) {
   expect_partner_or_listing(segments, each(" ", "/"), each("", " 2"))
 }
 
