@@ -5,4 +5,6 @@ limits src/main.stet
   may read args
   // `--hand both` writes beside --out, in any folder, and a limit can't name an option's folder.
   may edit anything
-  only src/main may use files
+  // No code that reads marks can touch files, by itself or through sheet_files.
+  only src/main, src/sheet_files may use files
+  only src/main may use src/sheet_files.stet

@@ -1,6 +1,5 @@
-// The command line. Only this module reads or writes anything.
+// The command line. Only this module and sheet_files read or write anything.
 import cli
-import file_details
 import io
 import system { Setting }
 import ./direction { Side }
@@ -8,6 +7,7 @@ import ./document { Refused, Remark }
 import ./instructions { Instructions }
 import ./sheet
 import ./unmarked
+import ./sheet_files
 
 const program = "opposite-hand"
 
@@ -42,8 +42,6 @@ type BothNeedOut {}
 type NoHand {}
 type NotUtf8 {}
 type SheetIsInput { name: Text }
-type SheetReplaced { name: Text }
-type SheetsShareFile { left: Text, right: Text }
 type WouldOverwriteInput {}
 
 fn main() -> u8 {
@@ -63,9 +61,9 @@ fn main() -> u8 {
       }
       WouldOverwriteInput(_) => cli.report(cli.invalid(program, "--out is the input"))
       SheetIsInput(found) => cli.report(cli.invalid(program, "{found.name} is the input"))
-      SheetReplaced(found) =>
+      sheet_files.SheetReplaced(found) =>
         io.report(2, "opposite-hand: another run replaced {found.name} at the same time")
-      SheetsShareFile(names) =>
+      sheet_files.SheetsShareFile(names) =>
         io.report(2, "opposite-hand: {names.left} and {names.right} lead to the same file")
       BothNeedOut(_) => cli.report(cli.invalid(program, "--hand both needs -o"))
       NotUtf8(_) => io.report(2, "opposite-hand: the input isn't UTF-8 text")
@@ -90,8 +88,8 @@ fn Command.out(self) -> Path? {
 fn run(command: Command) -> u8 {
   // Instructions that are refused write nothing.
   claim before write_output(_, _) { instructions.read returned _ }
-  claim before save_both_sheets(_, _, _) { instructions.read returned _ }
-  claim never uses files except [files.read, write_output, save_both_sheets]
+  claim before sheet_files.save_both(_, _, _) { instructions.read returned _ }
+  claim never uses files except [files.read, write_output, sheet_files.save_both]
   claim never uses Stdout except [write_output]
 
   // Each command writes its own result, for the text that was read.
@@ -110,7 +108,7 @@ fn run(command: Command) -> u8 {
   }
 
   // `--hand both` saves each hand's sheet of the text that was read, and writes nothing else.
-  claim before save_both_sheets(left_sheet, right_sheet, name) {
+  claim before sheet_files.save_both(left_sheet, right_sheet, name) {
     command is :print(_, Output { out: some(given) }, Sheet { hand: some(:both) })
       and name == given.setting()
       and any instructions.read returned marked {
@@ -121,7 +119,7 @@ fn run(command: Command) -> u8 {
   }
 
   claim if command is :print(_, _, Sheet { hand: some(:both) }) {
-    write_output never called and if succeeds { save_both_sheets returned _ }
+    write_output never called and if succeeds { sheet_files.save_both returned _ }
   }
 
   // `check` passes only if nothing is unmarked.
@@ -167,7 +165,7 @@ spec fn is_sheet_for(text: Str, marked: Instructions, hand: Side) -> Bool {
 
 fn print_both(file: cli.FileOrDash, out: cli.File) {
   for hand in Side.all {
-    path = sheet_path(out.setting(), hand)
+    path = sheet_files.path_for(out.setting(), hand)
     if is_input(path, file) { fail SheetIsInput { name: path.display() } }
   }
 
@@ -177,93 +175,9 @@ fn print_both(file: cli.FileOrDash, out: cli.File) {
 
   (own, other) = (sheet.text(original), sheet.text(original.mirrored()))
   match own_hand {
-    :left => save_both_sheets(own, other, out.setting())
-    :right => save_both_sheets(other, own, out.setting())
+    :left => sheet_files.save_both(own, other, out.setting())
+    :right => sheet_files.save_both(other, own, out.setting())
   }
-}
-
-fn save_both_sheets(left_sheet: Str, right_sheet: Str, out: Setting) {
-  // Each sheet is saved under its own hand's name, and no other file is changed.
-  claim io.save.calls.size <= 2
-  claim never uses files except [files.read, io.lock, io.save]
-  claim before io.save(path, contents, _) {
-    (path == sheet_path(out, :left) and contents == left_sheet.bytes)
-      or (path == sheet_path(out, :right) and contents == right_sheet.bytes)
-  }
-
-  claim if succeeds {
-    (any io.save(path, contents, _) returned _ {
-      path == sheet_path(out, :left) and contents == left_sheet.bytes
-    })
-      and any io.save(path, contents, _) returned _ {
-        path == sheet_path(out, :right) and contents == right_sheet.bytes
-      }
-  }
-
-  (left, right) = (sheet_path(out, :left), sheet_path(out, :right))
-  if lead_to_one_file(left, right) {
-    fail SheetsShareFile { left: left.display(), right: right.display() }
-  }
-
-  // Two runs at once could otherwise both succeed, and leave a sheet from each one's text.
-  _locks = lock_folders_of([left, right])
-  io.save(left, left_sheet)
-  io.save(right, right_sheet)
-
-  // If a run had no lock, the one that saves last finds out here that the sheets are mixed.
-  if was_replaced(left, left_sheet) { fail SheetReplaced { name: left.display() } }
-}
-
-// It locks the folders that the files are really in. Every run takes them in the same order,
-// whatever it calls them, so that no two can wait for each other.
-fn lock_folders_of(files: [Path]) -> List<io.Lock> {
-  var folders = files.map(file => (folder_id(file), file))
-  folders.sort_by(((id, _)) => id)
-  folders.dedup_by(((id, _)) => id)
-  folders.filter_map(((_, file)) => lock_folder_of(file))
-}
-
-fn folder_id(file: Path) -> (Int, Int) {
-  folder = io.stat(folder_of(file)) else fail io.error(file, :missing)
-  (folder.device, folder.inode)
-}
-
-// It's none if the folder can't be locked, since it may still be possible to save files there.
-fn lock_folder_of(file: Path) -> io.Lock? {
-  io.lock("{folder_of(file)}/") catch e {
-    if e.reason is :unsupported | :denied { return none }
-    fail io.error(file, e.reason)
-  }
-}
-
-fn folder_of(file: Path) -> Path { file_details.resolve_link(file).parent() else "." }
-
-// There's no telling for a device such as /dev/null, or a file that the user may only write.
-fn was_replaced(file: Path, saved: Str) -> Bool {
-  if io.stat(file) is some(found) and found.kind != :file { return false }
-  contents = io.read(file) catch io.Error { reason: :denied, .. } { return false }
-  contents != saved.bytes
-}
-
-// `io.is_same_file` would miss a link to a file that isn't there yet. It would also refuse two hard
-// links, which saving makes into separate files.
-fn lead_to_one_file(first: Path, second: Path) -> Bool {
-  (one, other) = (file_details.resolve_link(first), file_details.resolve_link(second))
-  io.is_within(one, other) and io.is_within(other, one)
-}
-
-fn sheet_path(out: Setting, hand: Side) -> Path { "{sheet_name(out, hand)}" }
-
-// The hand goes before the last full stop after the last slash, or else at the end.
-fn sheet_name(out: Setting, hand: Side) -> Setting {
-  suffix: Setting = if hand == :left { "-left" } else { "-right" }
-  parts = out.split_settings(".")
-  [first, .., extension] = parts else return "{out}{suffix}"
-  if extension.has('/') { return "{out}{suffix}" }
-
-  var stem = first
-  for part in parts[1..parts.size - 1] { stem = "{stem}.{part}" }
-  "{stem}{suffix}.{extension}"
 }
 
 fn read_input(file: cli.FileOrDash) -> Text {
