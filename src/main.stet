@@ -28,15 +28,20 @@ data Sheet {
   hand: Hands?,
 }
 
-table Hands | side: Side? {
-  left      | :left
-  right     | :right
-  both      | none
-}
+type Hands = left | right | both
 
 Command is cli.Cli
 Output is cli.Cli { out as "-o --out FILE" }
 Sheet is cli.Cli { hand as "--hand" }
+
+// What a command asks for, once its options are known to go together. With no `out`, the result
+// goes to standard output.
+type Job =
+  | mirror(out: Path?)
+  | print_own(out: Path?)
+  | print_for(hand: Side, out: Path?)
+  | print_both(out: Setting)
+  | check
 
 type BothNeedOut {}
 type NoHand {}
@@ -47,6 +52,7 @@ type WouldOverwriteInput {}
 fn main() -> u8 {
   command = cli.read<Command>(program) catch e { return cli.report(e) }
   run(command) catch failure {
+    speaker = system.unquoted_line(program)  // A plain text that starts a line would be quoted.
     match failure {
       Refused(refused) => {
         for reason in refused.reasons { io.print_error(located(command.input(), "error", reason)) }
@@ -62,12 +68,12 @@ fn main() -> u8 {
       WouldOverwriteInput(_) => cli.report(cli.invalid(program, "--out is the input"))
       SheetIsInput(found) => cli.report(cli.invalid(program, "{found.name} is the input"))
       sheet_files.SheetReplaced(found) =>
-        io.report(2, "opposite-hand: another run replaced {found.name} at the same time")
+        io.report(2, "{speaker}: another run replaced {found.name} at the same time")
       sheet_files.SheetsShareFile(names) =>
-        io.report(2, "opposite-hand: {names.left} and {names.right} lead to the same file")
+        io.report(2, "{speaker}: {names.left} and {names.right} lead to the same file")
       BothNeedOut(_) => cli.report(cli.invalid(program, "--hand both needs -o"))
-      NotUtf8(_) => io.report(2, "opposite-hand: the input isn't UTF-8 text")
-      io.Error(e) => io.report(2, "opposite-hand: {e}")
+      NotUtf8(_) => io.report(2, "{speaker}: the input isn't UTF-8 text")
+      io.Error(e) => io.report(2, "{speaker}: {e}")
     }
   }
 }
@@ -78,10 +84,16 @@ fn Command.input(self) -> cli.FileOrDash {
   }
 }
 
-fn Command.out(self) -> Path? {
+fn Command.job(self) -> Job {
   match self {
-    :mirror(_, output) | :print(_, output, _) => output.out?.path()
-    :check(_) => none
+    :mirror(_, output) => :mirror(output.out?.path())
+    :print(_, output, asked) => match asked.hand {
+      none => :print_own(output.out?.path())
+      some(:left) => :print_for(:left, output.out?.path())
+      some(:right) => :print_for(:right, output.out?.path())
+      some(:both) => :print_both(output.out?.setting() else fail BothNeedOut {})
+    }
+    :check(_) => :check
   }
 }
 
@@ -97,10 +109,11 @@ fn run(command: Command) -> u8 {
     any instructions.read returned marked {
       (any read_input returned input { input == marked.source }) and match command {
         :mirror(_, _) => text == marked.mirrored_text()
-        :print(_, _, asked) => if asked.hand is none or asked.hand?.side == marked.hand {
-          text == sheet.text(marked)
-        } else {
-          marked.hand is not none and text == sheet.text(marked.mirrored())
+        :print(_, _, asked) => match asked.hand {
+          none => text == sheet.text(marked)
+          some(:left) => is_sheet_for(text, marked, :left)
+          some(:right) => is_sheet_for(text, marked, :right)
+          some(:both) => false
         }
         :check(_) => true
       }
@@ -127,30 +140,24 @@ fn run(command: Command) -> u8 {
     any instructions.read returned marked { (result == 0) == unmarked.find(marked).is_empty() }
   }
 
-  if command is :print(file, output, Sheet { hand: some(:both) }) {
-    print_both(file, output.out else fail BothNeedOut {})
-    return 0
+  (job, file) = (command.job(), command.input())
+  guard_input(job, file)
+
+  original = instructions.read(read_input(file))
+  if job is :print_for(_, _) | :print_both(_) and original.hand is none { fail NoHand {} }
+  if job.uses_mirror(original.hand) {
+    for warning in warnings(original, file) { io.print_error(warning) }
   }
 
-  out = command.out()
-  if out is some(path) and is_input(path, command.input()) { fail WouldOverwriteInput {} }
-
-  original = instructions.read(read_input(command.input()))
-  match command {
-    :mirror(file, _) => {
-      warn(original, file)
-      write_output(original.mirrored_text(), out)
-    }
-    :print(_, _, asked) if asked.hand is none or asked.hand?.side == original.hand =>
-      write_output(sheet.text(original), out)
-    :print(file, _, _) => {
-      if original.hand is none { fail NoHand {} }
-      warn(original, file)
-      write_output(sheet.text(original.mirrored()), out)
-    }
-    :check(file) => {
+  match job {
+    :mirror(out) => write_output(original.mirrored_text(), out)
+    :print_own(out) => write_output(sheet.text(original), out)
+    :print_for(hand, out) => write_output(sheet_for(original, hand), out)
+    :print_both(out) =>
+      sheet_files.save_both(sheet_for(original, :left), sheet_for(original, :right), out)
+    :check => {
       lines = warnings(original, file).map(warning => "{warning}\n")
-      write_output(lines.join(""), out)
+      write_output(lines.join(""), none)
       if not lines.is_empty() { return 1 }
     }
   }
@@ -163,20 +170,31 @@ spec fn is_sheet_for(text: Str, marked: Instructions, hand: Side) -> Bool {
     or (marked.mirrored().hand == hand and text == sheet.text(marked.mirrored()))
 }
 
-fn print_both(file: cli.FileOrDash, out: cli.File) {
-  for hand in Side.all {
-    path = sheet_files.path_for(out.setting(), hand)
-    if is_input(path, file) { fail SheetIsInput { name: path.display() } }
+fn sheet_for(original: Instructions, hand: Side) -> Text {
+  if original.hand == hand { sheet.text(original) } else { sheet.text(original.mirrored()) }
+}
+
+// What nobody marked can only mislead a reader of the mirror image.
+fn Job.uses_mirror(self, own_hand: Side?) -> Bool {
+  match self {
+    :mirror(_) | :print_both(_) => true
+    :print_for(hand, _) => own_hand != hand
+    :print_own(_) | :check => false
   }
+}
 
-  original = instructions.read(read_input(file))
-  own_hand = original.hand else fail NoHand {}
-  warn(original, file)
-
-  (own, other) = (sheet.text(original), sheet.text(original.mirrored()))
-  match own_hand {
-    :left => sheet_files.save_both(own, other, out.setting())
-    :right => sheet_files.save_both(other, own, out.setting())
+// Fails if the job would write over the file that it reads.
+fn guard_input(job: Job, input: cli.FileOrDash) {
+  match job {
+    :mirror(out) | :print_own(out) | :print_for(_, out) => if out is some(path)
+        and is_input(path, input) {
+      fail WouldOverwriteInput {}
+    }
+    :print_both(out) => for hand in Side.all {
+      path = sheet_files.path_for(out, hand)
+      if is_input(path, input) { fail SheetIsInput { name: path.display() } }
+    }
+    :check => {}
   }
 }
 
@@ -193,10 +211,6 @@ fn is_input(path: Path, input: cli.FileOrDash) -> Bool {
 }
 
 fn write_output(text: Str, out: Path?) { io.save_or_print(out, add => add(text)) }
-
-fn warn(original: Instructions, file: cli.FileOrDash) {
-  for warning in warnings(original, file) { io.print_error(warning) }
-}
 
 fn warnings(original: Instructions, file: cli.FileOrDash) -> List<Text> {
   unmarked.remarks(original).map(remark => located(file, "warning", remark))

@@ -51,6 +51,18 @@ test "a sheet that can't be written is named, and the left one is written first"
   })
 }
 
+test "neither sheet is written if both names lead to one file" with scenarios {
+  with_tool(() => {
+    link("sofa-left", "sofa-right")
+    expect run_command("print left --hand both -o sofa") == CommandResult {
+      exit_code: 2,
+      stderr: "opposite-hand: sofa-left and sofa-right lead to the same file\n",
+    }
+
+    expect read_file("sofa-right") is none
+  })
+}
+
 test "two runs that write both sheets don't leave one from each revision" with scenarios {
   with_tool(() => {
     write_file("revised", `{hand left}Go {left}.`)
