@@ -1,4 +1,6 @@
+import server/scenarios { CommandResult, run_command }
 import ./helpers { reasons_for }
+import ./main { with_tool }
 import ./words
 
 table Fragment    | text: Str {
@@ -70,4 +72,44 @@ test "fixed words about the sofa stay plain unless they're just one of its sides
   plain =
     each("sofa", "Sofa") + each("", " left corner", "\u{a0}left corner", " top", " LH", "s left")
   expect read("\{fixed {plain}}").map(piece => piece.content) == [:mark(:fixed(plain))]
+}
+
+test "a fixed side of the sofa with a capital is refused, with its spelling" with scenarios {
+  with_tool(() => {
+    expect run_command("print -", input: "\{facing back}\n\{fixed Sofa left} takes the label.\n")
+      == CommandResult { exit_code: 1, stderr: "-:2:1: error: write this as \{fixed sofa left}\n" }
+  })
+}
+
+test "a byte-order mark isn't a column" with scenarios {
+  stdout = """
+    -:1:1: warning: unmarked direction "left"
+    -:1:11: warning: unmarked direction "right"
+    -:2:1: warning: unmarked direction "left"
+
+    """
+  with_tool(() => {
+    expect run_command("check -", input: "\u{feff}left arm, right arm\nleft leg\n")
+      == CommandResult { exit_code: 1, stdout }
+  })
+}
+
+test "a byte-order mark changes no message, and is kept in the output" with scenarios {
+  input = each("", "é ", `{up} `, "\n", "\n\u{feff}") + each(
+    "left",
+    `LA {pair LA | RA}`,
+    `{lfet}`,
+    `a{cw}`,
+    `{sofa left}`,
+    `{pair a | a}`,
+    `{part a}`,
+    `2 {1 in from the fixed left end of the a} {width a = 3 in}`,
+  )
+  with_tool(() => {
+    plain = run_command("mirror -", input: input)
+    expect not plain.stderr.is_empty()
+
+    stdout: Text = if plain.exit_code == 0 { "\u{feff}{plain.stdout}" } else { "" }
+    expect run_command("mirror -", input: "\u{feff}{input}") == CommandResult { ..plain, stdout }
+  })
 }

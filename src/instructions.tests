@@ -1,4 +1,6 @@
+import server/scenarios { CommandResult, run_command }
 import ./helpers { Capitals, mirrored }
+import ./main { with_tool }
 import ./words
 
 test "only the marks change" {
@@ -121,4 +123,12 @@ test "the mirrored instructions describe the reflected sofa" (steps: List<Step>,
   reflected = sheet(steps, width, true)
   expect mirrored(original) == reflected
   expect mirrored(reflected) == original
+}
+
+test "LSF and RSF flip as LAF and RAF do" with scenarios {
+  fixed = `{fixed RSF} carton, {fixed L/H} thread` + "\n"
+  with_tool(() => {
+    expect run_command("mirror -", input: `{LSF} sofa, {rsf} chaise, {Lsf} label, ` + fixed)
+      == CommandResult { stdout: `{RSF} sofa, {lsf} chaise, {Rsf} label, ` + fixed }
+  })
 }

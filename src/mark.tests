@@ -1,3 +1,6 @@
+import server/scenarios { CommandResult, run_command }
+import ./main { with_tool }
+
 test "each kind of mark is written as it was read" {
   body = each(
     "left",
@@ -126,4 +129,26 @@ test "in fixed words, the number may come before a later from" {
 
 test "a whole distance is refused even if its part is a right angle" {
   expect parse("fixed 3 in from the top edge of the right angle") fails :fixed
+}
+
+test "fixed words that only sound like a distance are printed as written" with scenarios {
+  input = """
+    \{hand left}
+    Number the \{left} slats \{fixed (from left to right)}.
+    Drill \{fixed 3 in from the top, at a right angle}.
+
+    """
+  stdout = """
+    Number the right slats (from left to right).
+    Drill 3 in from the top, at a right angle.
+
+    """
+  with_tool(() => {
+    expect run_command("print - --hand right", input: input) == CommandResult { stdout }
+
+    refused =
+      run_command("print -", input: `Drill {fixed (3 in from the top, 2 in from the left)}.`)
+    expect refused.exit_code == 1 and refused.stdout == ""
+    expect refused.stderr.contains("before the edge")
+  })
 }

@@ -1,6 +1,8 @@
 // These read the two hands' sheets as a worker would, to see whether a number joins a distance.
+import server/scenarios { CommandResult, read_file, run_command }
 import ./helpers { Capitals, Sheets, line_for }
 import ./instructions
+import ./main { with_tool }
 import ./sheet
 
 // What may come between a number and a distance. The only N in a text is the one for its number.
@@ -122,4 +124,79 @@ test "a number and a distance meet only on a sheet that has both" {
   distance = line_for(other, `{3 in from the fixed left end of the rail}`)
   expect is_refused("\{hand {each("left", "right")}}\n{number}{distance}")
     == (one == other or one == :both or other == :both)
+}
+
+test "a number that runs into a recalculated distance is refused by every command" with scenarios {
+  (input, place) = each(
+    ("\{width rail = 72 in}\nDrill 12 \{3/8 in from the fixed left end of the rail}.\n", "2:10"),
+    (
+      "\{width rail = 72 in}\n\{facing back}\nDrill hole 2\n"
+        + "\{71 5/8 in from the fixed sofa right end of the rail}.\n",
+      "4:1",
+    ),
+    ("\{width rail = 900 mm}\nDrill 12.\{5 mm from the fixed left end of the rail}.\n", "2:10"),
+  )
+  with_tool(() => {
+    for command in ["check -", "mirror -", "print -", "mirror - -o old", "print - -o old"] {
+      expect run_command(command, input: input) == CommandResult {
+        exit_code: 1,
+        stderr: "-:{place}: error: a number runs into this distance; put the whole number inside "
+          + "the mark, or part them with a word or a comma and a space\n",
+      }
+    }
+
+    expect read_file("old") == "old"
+  })
+}
+
+test "a number may be set apart from a distance, or come before one that's kept" with scenarios {
+  input = """
+    \{width rail = 72 in}
+    2. \{3 in from the fixed left end of the rail}, drill hole 2, \{71 5/8 in from the fixed left end of the rail}.
+    Fit block 4 \{3 in from the left end of the rail} and block 5 \{1 in from the fixed top edge of the rail}.
+
+    """
+  output = """
+    \{width rail = 72 in}
+    2. \{69 in from the fixed left end of the rail}, drill hole 2, \{3/8 in from the fixed left end of the rail}.
+    Fit block 4 \{3 in from the right end of the rail} and block 5 \{1 in from the fixed top edge of the rail}.
+
+    """
+  with_tool(() => {
+    expect run_command("mirror -", input: input) == CommandResult { stdout: output }
+  })
+}
+
+test "feet before a recalculated distance are refused" with scenarios {
+  (feet, place) = each(("Drill 5 ft ", "2:12"), ("Drill at 5'-\n", "3:1"))
+  input = "\{width rail = 72 in}\n{feet}\{3 in from the fixed left end of the rail}.\n"
+  with_tool(() => {
+    for command in ["check -", "mirror -", "print -"] {
+      expect run_command(command, input: input) == CommandResult {
+        exit_code: 1,
+        stderr: "-:{place}: error: a number runs into this distance; put the whole number inside "
+          + "the mark, or part them with a word or a comma and a space\n",
+      }
+    }
+  })
+}
+
+test "feet may have no number, be set apart, or come before a kept distance" with scenarios {
+  input = """
+    \{width rail = 72 in}
+    Screw on the feet \{3 in from the fixed left end of the rail}.
+    Run a cord of 5 ft, \{12 3/8 in from the fixed left end of the rail}.
+    Drill 5 ft \{3 in from the left end of the rail}.
+
+    """
+  output = """
+    \{width rail = 72 in}
+    Screw on the feet \{69 in from the fixed left end of the rail}.
+    Run a cord of 5 ft, \{59 5/8 in from the fixed left end of the rail}.
+    Drill 5 ft \{3 in from the right end of the rail}.
+
+    """
+  with_tool(() => {
+    expect run_command("mirror -", input: input) == CommandResult { stdout: output }
+  })
 }

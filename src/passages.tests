@@ -1,4 +1,6 @@
+import server/scenarios { CommandResult, run_command, write_file }
 import ./helpers { reasons_for }
+import ./main { with_tool }
 
 test "a passage's marks may have blanks beside them, and the hand may come later" {
   blank = each("", " \t", "\r", "\u{a0}", "\u{feff}")
@@ -54,4 +56,82 @@ test "a passage can't have the first facing, or a side of the sofa before it" {
     == ["3:1: a passage can't have the first facing; say what the worker faces before it opens"]
   expect reasons_for(open + `{sofa left}` + close) is [reason]
     and reason.starts_with("3:1: say what")
+}
+
+test "each hand gets its own passages and step numbers" with scenarios {
+  input = """
+    \{hand left}
+    \{pair LA-100 | RA-100}
+    \{width rail = 72 in}
+    \{facing front}
+    \{step arm}. Stand arm \{part LA-100} at your \{left}.
+    \{only right}
+    \{step}. Fit the power supply inside RA-100, with its cord to the left.
+    \{step hook}. Bolt the hook \{2 3/8 in from the fixed left end of the rail}.
+    \{end only}
+    \{only left}
+    \{step hook}. Bolt the pin at the \{right} end.
+    \{end only}
+    \{step glue}. Glue a block \{12 3/8 in from the fixed left end of the rail}.
+    \{step}. Check steps \{see arm}, \{see hook} and \{see glue}.
+
+    """
+  left = """
+    Face the front of the frame.
+    1. Stand arm LA-100 at your left.
+    2. Bolt the pin at the right end.
+    3. Glue a block 12 3/8 in from the left end of the rail.
+    4. Check steps 1, 2 and 3.
+
+    """
+  right = """
+    Face the front of the frame.
+    1. Stand arm RA-100 at your right.
+    2. Fit the power supply inside RA-100, with its cord to the left.
+    3. Bolt the hook 2 3/8 in from the left end of the rail.
+    4. Glue a block 59 5/8 in from the left end of the rail.
+    5. Check steps 1, 3 and 4.
+
+    """
+  mirrored = input
+    .replace(`{hand left}`, `{hand right}`)
+    .replace(`{part LA-100} at your {left}`, `{part RA-100} at your {right}`)
+    .replace("12 3/8 in", "59 5/8 in")
+  with_tool(() => {
+    write_file("sofa.txt", input)
+    expect run_command("print sofa.txt") == CommandResult { stdout: left }
+    expect run_command("print sofa.txt --hand right") == CommandResult { stdout: right }
+    expect run_command("mirror sofa.txt") == CommandResult { stdout: mirrored }
+    expect run_command("check sofa.txt") == CommandResult {}
+  })
+}
+
+test "a passage for the other hand is printed for its own facing" with scenarios {
+  input = """
+    \{hand right}
+    \{facing front}
+    \{step}. Leave the screws loose until step \{see last}.
+      \{only left}
+
+    \{facing upturned}
+    \{step}. Staple the label on the \{sofa left}.
+    \{facing front}
+      \{end only}
+    \{step last}. Tighten the \{sofa right} screw \{fixed clockwise}, then the left one.
+
+    """
+  stdout = """
+    Face the front of the frame.
+    1. Leave the screws loose until step 3.
+
+    Face the front of the upturned frame.
+    2. Staple the label on the right.
+    Face the front of the frame.
+    3. Tighten the left screw clockwise, then the left one.
+
+    """
+  with_tool(() => {
+    expect run_command("print - --hand left", input: input)
+      == CommandResult { stdout, stderr: "-:10:73: warning: unmarked direction \"left\"\n" }
+  })
 }

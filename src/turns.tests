@@ -1,4 +1,6 @@
+import server/scenarios { CommandResult, run_command }
 import ./helpers { Capitals, Sheets, breaks, line_for }
+import ./main { with_tool }
 
 fn is_refused(text: Str) -> Bool {
   pieces = document.read(text)
@@ -62,4 +64,17 @@ test "a prefix is part of the turn across lines that either sheet leaves out" {
 
 test "a declaration on a printed line parts a prefix from its turn" {
   expect not is_refused(`counter-{pair a | b}{clockwise}`)
+}
+
+test "a turn that's only partly marked is refused by every command" with scenarios {
+  with_tool(() => {
+    for command in ["check -", "mirror -", "print -"] {
+      expect run_command(command, input: `Turn it counter-{clockwise}.`) == CommandResult {
+        exit_code: 1,
+        stderr: `-:1:17: error: this turn is only partly marked; mark all of it, as in `
+          + `{counterclockwise}, or if "counter" is another word, write {fixed counter} and a space`
+          + "\n",
+      }
+    }
+  })
 }

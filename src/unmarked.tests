@@ -1,4 +1,6 @@
+import server/scenarios { CommandResult, run_command, write_file }
 import ./helpers { Capitals, Sheets, breaks, either_hand, line_for }
+import ./main { with_tool }
 import ./sheet
 import ./words
 
@@ -388,4 +390,87 @@ test "a name is hidden only if one of its ends is in the middle of a word or a n
 test "a mark at a name's end counts as its letters, and a hyphen at its start as a sign" {
   expect listed("\{pair arm LH | -1}\narm \{LH}s, arm \{LH}), A-1")
     == [`2:12 unmarked handed part "arm LH"`, `2:24 unmarked handed part "-1"`]
+}
+
+test "the factory's own words for a hand are listed" with scenarios {
+  input = """
+    LSF sofa, L/H arm, r.h. post, Leftside.
+    Turn C.C.W. then C.W
+    L-bracket, L/R, LeftArm, 5 gal/h, rail/hook, \{fixed R/H} thread
+
+    """
+  stdout = """
+    -:1:1: warning: unmarked direction "LSF"
+    -:1:11: warning: unmarked direction "L/H"
+    -:1:20: warning: unmarked direction "r.h"
+    -:1:31: warning: unmarked direction "Leftside"
+    -:2:6: warning: unmarked direction "C.C.W"
+    -:2:18: warning: unmarked direction "C.W"
+
+    """
+  with_tool(() => {
+    expect run_command("check -", input: input) == CommandResult { exit_code: 1, stdout }
+  })
+}
+
+test "a paired part is listed in other capitals, unless it has only one letter" with scenarios {
+  input = """
+    \{pair inner arm | outer arm}
+    \{pair A1 | A2}
+    \{pair LA-100 | RA-100}
+    Inner arm first, then the OUTER
+    ARM and la-100.
+    Use a 1/4 in bit and a2 screws on A2 and both inner arms.
+
+    """
+  stdout = """
+    sofa.txt:4:1: warning: unmarked handed part "Inner arm"
+    sofa.txt:4:27: warning: unmarked handed part "OUTER ARM"
+    sofa.txt:5:9: warning: unmarked handed part "la-100"
+    sofa.txt:6:35: warning: unmarked handed part "A2"
+
+    """
+  with_tool(() => {
+    write_file("sofa.txt", input)
+    expect run_command("check sofa.txt") == CommandResult { exit_code: 1, stdout }
+  })
+}
+
+test "a paired name with just its direction marked is listed, unless that's enough" with scenarios {
+  input = """
+    \{pair LH-100 | RH-200}
+    \{pair left arm | right arm}
+    \{pair left post 7 | right post 8}
+    Fit \{LH}-100 to the \{left} arm.
+    \{Left} post 7 takes \{part LH-100} and \{fixed LH}-100.
+
+    """
+  stdout = """
+    -:4:5: warning: unmarked handed part "LH-100"
+    -:5:1: warning: unmarked handed part "Left post 7"
+
+    """
+  with_tool(() => {
+    expect run_command("check -", input: input) == CommandResult { exit_code: 1, stdout }
+    expect run_command("mirror -", input: input).stderr == stdout
+  })
+}
+
+test "a name that starts or ends with a sign is listed beside a letter" with scenarios {
+  input = """
+    \{pair #101 | #102}
+    \{pair arm (L) | arm (R)}
+    Fit Part#101 and P/N#102, but not #1010.
+    Fit arm (L)x2, but not forearm (R).
+
+    """
+  stdout = """
+    -:3:9: warning: unmarked handed part "#101"
+    -:3:21: warning: unmarked handed part "#102"
+    -:4:5: warning: unmarked handed part "arm (L)"
+
+    """
+  with_tool(() => {
+    expect run_command("check -", input: input) == CommandResult { exit_code: 1, stdout }
+  })
 }
