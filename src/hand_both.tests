@@ -113,3 +113,26 @@ test "neither sheet replaces the input, though --out may name it" with scenarios
     expect read_file("sofa-{own}.txt") == left_arm
   })
 }
+
+test "neither sheet is written if the input declares no hand" with scenarios {
+  with_tool(() => {
+    refused =
+      run_command("print - --hand both -o sofa.txt", input: "Stand the arm at your \{right}.\n")
+    expect refused.exit_code == 1 and refused.stdout == ""
+    expect refused.stderr.contains("--hand needs to know which hand")
+    expect read_file("sofa-left.txt") is none and read_file("sofa-right.txt") is none
+  })
+}
+
+test "a master that's named like its own hand's sheet is kept" with scenarios {
+  master = "\{hand right}\nStand the arm at your \{right}.\n"
+  with_tool(() => {
+    write_file("sofa-right.txt", master)
+    expect run_command("print sofa-right.txt --hand both -o sofa.txt") == CommandResult {
+      exit_code: 2,
+      stderr: "opposite-hand: \"sofa-right.txt\" is the input (see --help)\n",
+    }
+
+    expect read_file("sofa-right.txt") == master
+  })
+}

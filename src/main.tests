@@ -131,7 +131,10 @@ test "--hand needs a declared hand, and is only left, right or both, for print" 
 
 test "a distance with no known width is refused, and nothing is written" with scenarios {
   with_tool(() => {
-    input = "Go \{left}.\nDrill \{1/2 in from the fixed left end of the slat}.\n"
+    input = each(
+      "Go \{left}.\nDrill \{1/2 in from the fixed left end of the slat}.\n",
+      "\{width rail = 72 in}\nDrill \{1/2 in from the top edge of the slat}.\n",
+    )
     for command in ["mirror -", "mirror - -o old", "check -", "print -"] {
       expect run_command(command, input: input) == CommandResult {
         exit_code: 1,

@@ -152,3 +152,11 @@ test "fixed words that only sound like a distance are printed as written" with s
     expect refused.stderr.contains("before the edge")
   })
 }
+
+test "fixed words from the right are refused, though a dash and an angle follow" with scenarios {
+  with_tool(() => {
+    refused = run_command("print -", input: "Drill \{fixed 3 in from the right - angle the bit}.\n")
+    expect refused.exit_code == 1 and refused.stdout == ""
+    expect refused.stderr.contains("before the edge")
+  })
+}

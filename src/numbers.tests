@@ -135,6 +135,7 @@ test "a number that runs into a recalculated distance is refused by every comman
       "4:1",
     ),
     ("\{width rail = 900 mm}\nDrill 12.\{5 mm from the fixed left end of the rail}.\n", "2:10"),
+    ("Drill hole 2 \{width rail = 72 in}\{3 in from the fixed left end of the rail}.\n", "1:34"),
   )
   with_tool(() => {
     for command in ["check -", "mirror -", "print -", "mirror - -o old", "print - -o old"] {

@@ -1,4 +1,6 @@
+import server/scenarios { CommandResult, run_command }
 import ./helpers { Capitals, mirrored, printed }
+import ./main { with_tool }
 import ./words
 
 test "only the sofa's sides depend on what the worker faces, and only unfixed ones on the hand" {
@@ -51,6 +53,21 @@ test "a byte-order mark before a passage is kept on both sheets" {
 
 test "a line of declarations leaves nothing behind, even if it ends in a no-break space" {
   expect printed("\{pair a | b} \u{a0}\nGo.") == "Go."
+}
+
+test "the other hand's sheet keeps a byte-order mark, line endings and fixed words" with scenarios {
+  input = "\u{feff}\{hand right}\r\n\{pair LA-1 | RA-1}\r\n\{width LA-1 = 100 mm}\r\n"
+    + "\{facing upturned back}\r\n"
+    + "Drill \{33 1/3 mm from the fixed sofa left edge of the RA-1}, "
+    + "then \{0.25 mm from the sofa right edge of the RA-1} \{\{twice}}.\r\n"
+    + "Use the \{fixed 3rd hole from the left}, \{fixed 2 in from the top, at RIGHT-ANGLES}.\r\n"
+  stdout = "\u{feff}Face the back of the upturned frame.\r\n"
+    + "Drill 66 2/3 mm from the left edge of the LA-1, "
+    + "then 0.25 mm from the left edge of the LA-1 \{twice}.\r\n"
+    + "Use the 3rd hole from the left, 2 in from the top, at RIGHT-ANGLES.\r\n"
+  with_tool(() => {
+    expect run_command("print - --hand left", input: input) == CommandResult { stdout }
+  })
 }
 
 // The model's worker stands somewhere, reads the sheet, and lays a tape along a rail. Lengths are

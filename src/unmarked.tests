@@ -474,3 +474,33 @@ test "a name that starts or ends with a sign is listed beside a letter" with sce
     expect run_command("check -", input: input) == CommandResult { exit_code: 1, stdout }
   })
 }
+
+test "a name may be spelled with a side of the sofa, or with marks on two lines" with scenarios {
+  input = """
+    \{pair left post 7 | right post 8}
+    \{pair top A | top B}
+    \{pair left front leg | leg 2}
+    \{facing back}
+    Fit \{sofa left} post 7 under \{top} A.
+    Then fit the \{left} \{front}
+    leg, on the right.
+
+    """
+  stdout = """
+    -:5:5: warning: unmarked handed part "left post 7"
+    -:6:14: warning: unmarked handed part "left front leg"
+    -:7:13: warning: unmarked direction "right"
+
+    """
+  with_tool(() => {
+    expect run_command("check -", input: input) == CommandResult { exit_code: 1, stdout }
+  })
+}
+
+test "a declaration parts a name only if its line is printed" with scenarios {
+  input = "Fit LA-\n\{pair LA-100 | RA-100}\n100 first, not RA-\{width rail = 72 in}100.\n"
+  stdout = "-:1:5: warning: unmarked handed part \"LA- 100\"\n"
+  with_tool(() => {
+    expect run_command("check -", input: input) == CommandResult { exit_code: 1, stdout }
+  })
+}
