@@ -1,4 +1,6 @@
 // What a writer can put between braces.
+part fixed_words
+
 import unicode
 import ./direction { Direction, Side, View }
 import ./length { Length }
@@ -47,8 +49,7 @@ pub fn parse(inside: Str) -> Mark {
     ("fixed", some(words)) => match parse_sofa_side(words) {
       // The sofa's side isn't printed as it's written, even if it never flips.
       some(found) => :direction(Direction { ..found, is_fixed: true })
-      // As plain words it would stay put, where the writer probably meant to fix just its edge.
-      _ if is_distance(words) or resembles_distance(words) => fail Malformed.fixed
+      _ if is_taken_for_distance(words) => fail Malformed.fixed
       else => :fixed(words)
     }
     ("part", some(name)) => :part(parse_name(name))
@@ -129,56 +130,6 @@ fn parse_distance(body: Str) -> Distance {
     noun: EdgeNoun.from_name(noun) else fail Malformed.distance,
     part: parse_name(part),
   }
-}
-
-fn is_distance(body: Str) -> Bool {
-  _ = parse_distance(body) catch _ { return false }
-  true
-}
-
-const unit_words: List<Text> = """
-  in ins inch inches ft foot feet mm cm m millimeter millimeters millimetre millimetres
-  centimeter centimeters centimetre centimetres meter meters metre metres
-  """.words()
-  .map(word => "{word}")
-
-// It gives a length from the left or the right in any spelling, such as 3" from left end.
-fn resembles_distance(text: Str) -> Bool {
-  if text.chars.first() is some(first) and unicode.is_letter(first) { return false }
-
-  lower = text.lower_ascii()
-  words =
-    unicode.split_where(lower, c => not unicode.is_letter(c)).filter(word => not word.is_empty())
-  from = words.find("from") else return false
-  (_, measured) = unicode.split_prefix_where(lower, c => not is_number(c))
-  words[..from].all(word => unit_words.has(word)) and has_side_after_from(measured)
-}
-
-fn is_number(c: Char) -> Bool {
-  unicode.category(c) is :decimal_number | :letter_number | :other_number
-}
-
-fn has_side_after_from(lower: Str) -> Bool {
-  var rest = lower, is_after_from = false
-  while not rest.is_empty() {
-    (word, after) = unicode.split_prefix_where(rest, unicode.is_letter)
-    if word == "from" { is_after_from = true }
-
-    is_side = direction.parse_word(word) is some(found) and found.opposites.names_side
-    if is_after_from and is_side and not starts_with_right_angle(rest) { return true }
-    rest = unicode.split_prefix_where(after, c => not unicode.is_letter(c)).1
-  }
-
-  false
-}
-
-// It has just one space or hyphen, since "from the right - angle the bit" does name a side.
-fn starts_with_right_angle(lower: Str) -> Bool {
-  after = lower.strip_prefix("right") else return false
-  (gap, next) = unicode.split_prefix_where(after, c => not unicode.is_letter(c))
-  gap.char_list() is [c]
-    and (c.is_space() or c is '-' | '\u{2010}' | '\u{2011}')
-    and unicode.split_prefix_where(next, unicode.is_letter).0 is "angle" | "angles"
 }
 
 fn parse_length(text: Str) -> Length { length.parse(text.trim()) else fail Malformed.length }
