@@ -14,9 +14,11 @@ pub fn Place.after(self, characters: Int) -> Place {
 
 pub fn Place.is_before(self, other: Place) -> Bool { (@line, @column) < (other.line, other.column) }
 
+pub type Brace = Char where it is '{' | '}'
+
 pub type Content =
-  | prose(Text)  // It never goes past the end of its line.
-  | brace(Char)  // It's written doubled.
+  | prose(Text)   // It never goes past the end of its line.
+  | brace(Brace)  // It's written doubled.
   | mark(Mark)
 
 // `only` is the hand of the passage that the piece is in, which takes in its {end only}.
@@ -24,11 +26,6 @@ pub data Piece { place: Place, content: Content, only: Side? }
 
 // Whether it's meant for this hand's sheet. With no hand, that's just what both sheets share.
 pub fn Piece.is_for(self, hand: Side?) -> Bool { @only is none or @only == hand }
-
-// Whether it's a mark that nothing is printed for.
-pub fn Piece.is_silent(self) -> Bool {
-  @content is :mark(marked) and (marked.is_declaration() or marked is :only(_) | :end_only)
-}
 
 // Something to tell the writer about their text.
 pub data Remark { place: Place, message: Text }
@@ -54,6 +51,16 @@ pub spec fn know_their_passages(pieces: [Piece]) -> Bool {
   every at, piece in pieces { piece.only == open_passage(pieces[..at]) }
 }
 
+pub spec fn lines_ascend(pieces: [Piece]) -> Bool {
+  every at, piece in pieces {
+    every earlier in pieces[..at] { earlier.place.line <= piece.place.line }
+  }
+}
+
+spec fn ascend_to(pieces: [Piece], last_line: Int) -> Bool {
+  lines_ascend(pieces) and every piece in pieces { piece.place.line <= last_line }
+}
+
 // The hand of the latest {only …}, unless an {end only} has followed it.
 pub spec fn open_passage(pieces: [Piece]) -> Side? {
   last = pieces.last() else return none
@@ -70,12 +77,13 @@ pub spec fn facing_after(pieces: [Piece], at_first: View?) -> View? {
 // Fails with the first mistake on every line that has one.
 pub fn read(text: Str) -> List<Piece> {
   claim if succeeds { source_of(result) == text.bytes }
-  claim if succeeds { know_their_passages(result) }
+  claim if succeeds { know_their_passages(result) and lines_ascend(result) }
 
   var pieces = List<Piece>(), reasons = List<Remark>()
   var rest = text, line_number = 0
   while not rest.is_empty() {
     invariant if reasons.is_empty() { source_of(pieces) + rest.bytes == text.bytes }
+    invariant ascend_to(pieces, line_number)
 
     line_size = if rest.find('\n') is some(at) { at + 1 } else { rest.size }
     line_number += 1
@@ -102,45 +110,10 @@ pub fn write(pieces: [Piece]) -> Text {
   text
 }
 
-// The numbers of the lines that are on neither sheet, since they only declare things, or open or
-// close a passage.
-pub fn unprinted_lines(pieces: [Piece]) -> Set<Int> {
-  claim hide_no_words(result, pieces)
-
-  var numbers = Set<Int>()
-  for piece in pieces {
-    if piece.is_silent() { numbers.add(piece.place.line) }
-  }
-
-  for piece in pieces {
-    if numbers.has(piece.place.line) and not is_printed_blank(piece) {
-      _ = numbers.swap_remove(piece.place.line)
-    }
-  }
-
-  numbers
-}
-
-pub spec fn hide_no_words(lines: Set<Int>, pieces: [Piece]) -> Bool {
-  every piece in pieces {
-    if lines.has(piece.place.line) {
-      piece.content is not :mark(:distance(_))
-        and if piece.content is :prose(prose) { prose.is_blank() }
-    }
-  }
-}
-
-fn is_printed_blank(piece: Piece) -> Bool {
-  if piece.content is :prose(words) | :mark(:fixed(words)) {
-    words.is_blank()
-  } else {
-    piece.is_silent()
-  }
-}
-
 fn read_line(line: Str, line_number: Int, edit pieces: List<Piece>) {
   claim if succeeds { source_of(pieces) == source_of(old pieces) + line.bytes }
   claim if know_their_passages(old pieces) { know_their_passages(pieces) }
+  claim if ascend_to(old pieces, line_number) { ascend_to(pieces, line_number) }
 
   var rest = line, place = Place { line: line_number, column: 1 }
   while not rest.is_empty() {

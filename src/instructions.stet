@@ -2,6 +2,7 @@
 import ./declared
 import ./direction { Direction, Side }
 import ./document { Piece, Refused, Remark }
+import ./layout
 import ./mark { Distance }
 import ./mirror
 import ./numbers
@@ -22,7 +23,7 @@ pub type Instructions {
   claim document.source_of(@pieces) == @source.bytes
   claim document.know_their_passages(@pieces)
   claim passages.nest_nothing(@pieces) and passages.end_as_they_began(@pieces)
-  claim document.hide_no_words(@unprinted_lines, @pieces)
+  claim layout.hide_no_words(@unprinted_lines, @pieces)
   claim declared.is_the_hand(@hand, @pieces)
   claim declared.describes(@known, @pieces)
   claim says_facing_first(@pieces)
@@ -57,7 +58,7 @@ pub fn read(text: Str) -> Instructions {
 
   pieces = document.read(text)
   passages.check(pieces)
-  unprinted_lines = document.unprinted_lines(pieces)
+  unprinted_lines = layout.unprinted_lines(pieces)
   turns.check(pieces, unprinted_lines)
   check_facing(pieces)
   hand = declared.hand(pieces)

@@ -4,6 +4,7 @@ import ./direction { Direction, Side, View, Word }
 import ./document { Piece, byte_order_mark, facing_after }
 import ./fraction { add_up_to }
 import ./instructions { Instructions }
+import ./layout
 import ./length { Length }
 import ./mark { Mark }
 import ./passages
@@ -36,6 +37,9 @@ fn line_text(pieces: [Piece], marked: Instructions, edit view: View?, edit step:
     invariant line.bytes == words_of(pieces[..at], marked, old view, old step)
     invariant view == facing_after(pieces[..at], old view)
     invariant step == old step + steps.count(pieces[..at], marked.hand)
+    invariant line.is_blank() == every earlier in pieces[..at] {
+      not earlier.is_for(marked.hand) or layout.is_printed_blank(earlier)
+    }
 
     if piece.content is :mark(:facing(next)) { view = next }
     if not piece.is_for(marked.hand) { continue }
@@ -48,9 +52,7 @@ fn line_text(pieces: [Piece], marked: Instructions, edit view: View?, edit step:
     }
   }
 
-  // A line that only declares things, or opens or closes a passage, leaves no blank line behind.
-  has_silent_mark = pieces.any(piece => piece.is_silent())
-  if not has_silent_mark or not line.is_blank() { return line }
+  if not layout.is_unprinted(pieces, marked.hand) { return line }
   if line.starts_with(byte_order_mark) { byte_order_mark } else { "" }
 }
 

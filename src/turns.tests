@@ -1,10 +1,11 @@
 import server/scenarios { CommandResult, run_command }
 import ./helpers { Capitals, Sheets, breaks, line_for }
+import ./layout
 import ./main { with_tool }
 
 fn is_refused(text: Str) -> Bool {
   pieces = document.read(text)
-  check(pieces, document.unprinted_lines(pieces)) catch _ { return true }
+  check(pieces, layout.unprinted_lines(pieces)) catch _ { return true }
   false
 }
 
