@@ -65,7 +65,7 @@ pub fn read(text: Str) -> Instructions {
   known = declared.parts(pieces)
   image = mirror_pieces(pieces, known)
   step_numbers = steps.numbers(pieces, hand)
-  numbers.check(pieces, image, hand)
+  numbers.check(pieces, image, hand, unprinted_lines)
   Instructions { source: text, pieces, unprinted_lines, hand, known, step_numbers, image }
 }
 

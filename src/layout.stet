@@ -24,6 +24,25 @@ pub fn unprinted_lines(pieces: [Piece]) -> Set<Int> {
   numbers
 }
 
+// With no hand, it's whether both sheets have the piece.
+pub fn is_on_sheet(piece: Piece, hand: Side?, unprinted_lines: Set<Int>) -> Bool {
+  piece.is_for(hand) and not unprinted_lines.has(piece.place.line)
+}
+
+// Goes back over those of the `earlier` pieces that are on this hand's sheet, from the last one.
+// That takes in a declaration on a printed line, and it's for each rule to say whether one parts
+// its neighbors.
+pub data LookBack { earlier: [Piece], hand: Side?, unprinted_lines: read Set<Int> }
+
+pub LookBack is Iterator {
+  fn next(edit self) -> read Piece? {
+    at = try @earlier.find_last_where(piece => is_on_sheet(piece, @hand, @unprinted_lines))
+    pieces = @earlier
+    @earlier = pieces[..at]
+    pieces[at]
+  }
+}
+
 // Whether it's a mark that nothing is printed for.
 fn is_silent(piece: Piece) -> Bool {
   piece.content is :mark(marked) and (marked.is_declaration() or marked is :only(_) | :end_only)

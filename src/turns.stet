@@ -3,6 +3,7 @@
 import unicode
 import ./direction { Side }
 import ./document { Piece, Refused, Remark }
+import ./layout { LookBack }
 
 pub fn check(pieces: [Piece], unprinted_lines: Set<Int>) {
   var reasons = List<Remark>()
@@ -12,7 +13,8 @@ pub fn check(pieces: [Piece], unprinted_lines: Set<Int>) {
     for hand in Side.all {
       if not piece.is_for(hand) { continue }
 
-      start = unmarked_start(pieces[..at], hand, unprinted_lines) else continue
+      start =
+        unmarked_start(LookBack { earlier: pieces[..at], hand, unprinted_lines }) else continue
       message = "this turn is only partly marked; mark all of it, as in \{counterclockwise}, "
         + "or if \"{start}\" is another word, write \{fixed {start}} and a space"
       reasons.push(Remark { place: piece.place, message })
@@ -30,16 +32,16 @@ fn is_flipping_turn(piece: Piece) -> Bool {
     and word.opposites is :turn | :short_turn
 }
 
-// The letters that end this hand's sheet so far, if a turn that came next would be read as one word
+// The letters that end a sheet so far, if a turn that came next would be read as one word
 // with them. It looks back over line breaks, since text is often wrapped at a hyphen or a syllable.
-fn unmarked_start(earlier: [Piece], hand: Side, unprinted_lines: Set<Int>) -> Text? {
+fn unmarked_start(earlier: LookBack) -> Text? {
   var word = ""
   var next: Char? = none  // the first of the spaces and hyphens that have just been passed
-  for piece in reverse earlier {
-    if not piece.is_for(hand) or unprinted_lines.has(piece.place.line) { continue }
-
+  for piece in earlier {
     var text: Str = match piece.content {
       :prose(words) | :mark(:fixed(words)) => words
+      // A declaration on a printed line parts a turn, as the other marks do. That's meant, though
+      // it doesn't part a number from a distance.
       else => return none
     }
 

@@ -3,6 +3,7 @@ import unicode
 import ./direction { Opposites, Side }
 import ./document { Piece, Place, Remark }
 import ./instructions { Instructions }
+import ./layout
 import ./parts { Parts }
 
 // These can't be marked as they are, but they're directions all the same.
@@ -143,7 +144,7 @@ fn searched_or_spaces(piece: Piece, original: Instructions, hand: Side?) -> List
   }
 
   text = searched_text(piece, original.known)
-  is_printed = piece.is_for(hand) and not original.unprinted_lines.has(piece.place.line)
+  is_printed = layout.is_on_sheet(piece, hand, original.unprinted_lines)
   if is_printed { text } else { List.filled(text.size, ' ') }
 }
 
