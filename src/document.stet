@@ -4,15 +4,42 @@ import ./mark { Mark }
 
 pub const byte_order_mark = "\u{feff}"
 
-// Both count from 1. A column counts characters, but not a byte-order mark that starts the text,
-// since an editor doesn't show that.
+// Both count from 1.
 pub data Place { line: Int, column: Int }
 
-pub fn Place.after(self, characters: Int) -> Place {
-  Place { ..self, column: @column + characters }
+pub fn Place.is_before(self, other: Place) -> Bool { (@line, @column) < (other.line, other.column) }
+
+// The place that follows this many of a line's characters. A byte-order mark that starts the text
+// isn't a column, since an editor doesn't show it.
+fn place_in(line: Str, line_number: Int, characters: Int) -> Place {
+  is_past_mark = line_number == 1 and characters > 0 and line.starts_with(byte_order_mark)
+  Place { line: line_number, column: 1 + characters - Int(is_past_mark) }
 }
 
-pub fn Place.is_before(self, other: Place) -> Bool { (@line, @column) < (other.line, other.column) }
+// The place of each of these characters, which are counted from the start of the text and in order.
+pub fn places_of(text: Str, positions: [Int]) -> List<Place> {
+  claim result.size == positions.size
+
+  var places = List<Place>(), rest = text
+  var line: Str = "", line_number = 0, line_start = 0, line_end = 0
+  for position in positions {
+    while position >= line_end and not rest.is_empty() {
+      (line, rest) = split_first_line(rest)
+      line_number += 1
+      (line_start, line_end) = (line_end, line_end + line.char_count())
+    }
+
+    places.push(place_in(line, line_number, position - line_start))
+  }
+
+  places
+}
+
+// The line keeps its line break.
+fn split_first_line(text: Str) -> (Str, Str) {
+  size = if text.find('\n') is some(at) { at + 1 } else { text.size }
+  (text[..size], text[size..])
+}
 
 pub type Brace = Char where it is '{' | '}'
 
@@ -85,10 +112,10 @@ pub fn read(text: Str) -> List<Piece> {
     invariant if reasons.is_empty() { source_of(pieces) + rest.bytes == text.bytes }
     invariant ascend_to(pieces, line_number)
 
-    line_size = if rest.find('\n') is some(at) { at + 1 } else { rest.size }
+    (line, after) = split_first_line(rest)
     line_number += 1
-    read_line(rest[..line_size], line_number, edit pieces) catch reason { reasons.push(reason) }
-    rest = rest[line_size..]
+    read_line(line, line_number, edit pieces) catch reason { reasons.push(reason) }
+    rest = after
   }
 
   if not reasons.is_empty() { fail Refused { reasons } }
@@ -115,13 +142,14 @@ fn read_line(line: Str, line_number: Int, edit pieces: List<Piece>) {
   claim if know_their_passages(old pieces) { know_their_passages(pieces) }
   claim if ascend_to(old pieces, line_number) { ascend_to(pieces, line_number) }
 
-  var rest = line, place = Place { line: line_number, column: 1 }
+  var rest = line, characters = 0
   while not rest.is_empty() {
+    place = place_in(line, line_number, characters)
     (content, size) = read_first(rest) catch e { fail Remark { place, message: e.message } }
     pieces.push(Piece { place, content, only: passage_after(pieces) })
-    starts_text = line_number == 1 and rest.size == line.size
-    shown = if starts_text { rest[..size].trim_prefix(byte_order_mark) } else { rest[..size] }
-    place = place.after(shown.char_count())
+
+    // Most lines are one piece, and needn't be counted.
+    if size < rest.size { characters += rest[..size].char_count() }
     rest = rest[size..]
   }
 }

@@ -34,6 +34,19 @@ test "whatever is read is written back byte for byte" (fragments: List<Fragment>
   expect write(pieces) == text
 }
 
+test "a character's place is the one that reading gives its piece" (fragments: List<Fragment>) {
+  text = fragments.map(fragment => fragment.text).join("")
+  pieces = read(text) catch _ { return }
+  starts = List.filled_by(pieces.size, at => write(pieces[..at]).char_count())
+  expect places_of(text, starts) == pieces.map(piece => piece.place)
+}
+
+test "only the byte-order mark that starts the text takes no column" {
+  places = places_of("\u{feff}\u{feff}é\n\u{feff}a", [0, 1, 2, 2, 3, 4, 5])
+  expect places.map(place => "{place.line}:{place.column}")
+    == ["1:1", "1:1", "1:2", "1:2", "1:3", "2:1", "2:2"]
+}
+
 test "doubled braces aren't a mark" {
   expect read(`{{left}}`).map(piece => piece.content) == [:brace('{'), :prose("left"), :brace('}')]
 }

@@ -1,7 +1,7 @@
 // Finds what mirroring will leave alone though it may depend on the hand.
 import unicode
 import ./direction { Opposites, Side }
-import ./document { Piece, Place, Remark }
+import ./document { Piece, Remark }
 import ./instructions { Instructions }
 import ./layout
 import ./parts { Parts }
@@ -46,25 +46,13 @@ pub fn remarks(original: Instructions) -> List<Remark> {
   claim result.size == find(original).size
 
   findings = find(original)
-  source = original.source.char_list()
-  var described = List<Remark>(), place = Place { line: 1, column: 1 }
-  var at = if original.source.starts_with(document.byte_order_mark) { 1 } else { 0 }
-  for finding in findings {
-    while at < finding.start {
-      place = if source[at] == '\n' {
-        Place { line: place.line + 1, column: 1 }
-      } else {
-        place.after(1)
-      }
+  places = document.places_of(original.source, findings.map(finding => finding.start))
+  List.filled_by(findings.size, at => Remark { place: places[at], message: findings[at].message() })
+}
 
-      at += 1
-    }
-
-    on_one_line = Text.from_chars(finding.words).words().list().join(" ")
-    described.push(Remark { place, message: "unmarked {finding.kind.label} \"{on_one_line}\"" })
-  }
-
-  described
+fn Finding.message(self) -> Text {
+  on_one_line = Text.from_chars(@words).words().list().join(" ")
+  "unmarked {@kind.label} \"{on_one_line}\""
 }
 
 // The findings are in the order of the text. Each sheet is searched as a whole, since what's listed
