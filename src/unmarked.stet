@@ -28,9 +28,10 @@ table Kind    | label: Str {
   handed_part | "handed part"
 }
 
-// `start` counts characters from the beginning of the instructions. `words` is as long as the text
-// that it was found in, so it ends with spaces if braces were left out of it.
-pub type Finding { start: Int, kind: Kind, words: List<Char> }
+// `start` and `end` count characters from the beginning of the instructions. `words` quotes all
+// that's between them, except that a name's quotation leaves out the braces of its direction marks.
+pub type Finding { start: Int, end: Int, kind: Kind, words: List<Char> }
+  where kind == :handed_part or words.size == end - start
 
 // A direction that a part's name may be spelled with, as in {LH}-100. `size` counts the whole mark.
 type DirectionMark { size: Size, word: Text, mirrored: Text }
@@ -84,9 +85,8 @@ fn search_shared(
 ) -> List<Finding> {
   claim lists_shared(result, text, shared)
 
-  search(text, marks, known).filter(
-    finding => shared[finding.start..finding.start + finding.words.size].any(c => not c.is_space())
-  )
+  search(text, marks, known)
+    .filter(finding => shared[finding.start..finding.end].any(c => not c.is_space()))
 }
 
 fn search(text: [Char], marks: DirectionMarks, known: Parts) -> List<Finding> {
@@ -108,7 +108,7 @@ fn longest_at_each_start(found: [Finding]) -> List<Finding> {
     }
 
     edit kept = longest.get_or_insert((finding.start, finding.kind), finding)
-    if kept.words.size < finding.words.size { kept = finding }
+    if kept.end < finding.end { kept = finding }
   }
 
   longest.values()
@@ -178,7 +178,7 @@ fn direction_words(text: [Char]) -> List<Finding> {
     turn_end = long_turn_end(text, start)
     end = turn_end else word_end(text, start)
     if turn_end is not none or is_direction(text[start..end]) {
-      found.push(Finding { start, kind: :direction, words: text[start..end] })
+      found.push(Finding { start, end, kind: :direction, words: text[start..end] })
     }
 
     start = end + 1
@@ -258,8 +258,8 @@ fn abbreviated_directions(text: [Char]) -> List<Finding> {
     end = abbreviation_end(text, start) else continue
 
     // The "C.W" in "C.C.W" isn't listed again.
-    if found.last() is some(last) and end <= last.start + last.words.size { continue }
-    found.push(Finding { start, kind: :direction, words: text[start..end] })
+    if found.last() is some(last) and end <= last.end { continue }
+    found.push(Finding { start, end, kind: :direction, words: text[start..end] })
   }
 
   found
@@ -342,11 +342,10 @@ fn handed_parts(text: [Char], marks: DirectionMarks, known: Parts) -> List<Findi
     if start > 0 and is_inside_word(text[start], text[start - 1]) { continue }
 
     end = names.longest_end(text, start, marks) else continue
-    var (words, mirrored) = on_each_sheet(text, start, end, marks)
+    (words, mirrored) = on_each_sheet(text, start, end, marks)
     if mirrored != words and names.are_partners(words, mirrored, known) { continue }
 
-    words.grow_to(end - start, ' ')
-    found.push(Finding { start, kind: :handed_part, words })
+    found.push(Finding { start, end, kind: :handed_part, words })
   }
 
   found
@@ -535,13 +534,9 @@ spec fn stands_alone(text: [Char], start: Int, end: Int) -> Bool {
 spec fn is_promised(word: [Char]) -> Bool { promised.has(word.map(c => c.lower_ascii())) }
 
 spec fn takes_in(longer: Finding, finding: Finding) -> Bool {
-  longer.start == finding.start
-    and longer.kind == finding.kind
-    and longer.words.size >= finding.words.size
+  longer.start == finding.start and longer.kind == finding.kind and longer.end >= finding.end
 }
 
 spec fn covers(finding: Finding, start: Int, end: Int) -> Bool {
-  finding.kind == :direction
-    and finding.start <= start
-    and end <= finding.start + finding.words.size
+  finding.kind == :direction and finding.start <= start and end <= finding.end
 }
