@@ -1,6 +1,7 @@
 // Ways to write marked text and to see what becomes of it, for any module's tests.
 import ./instructions
 import ./sheet
+import ./unmarked
 
 // Each mistake that the text is refused for, as "LINE:COLUMN: MESSAGE".
 pub fn reasons_for(text: Str) -> List<Text> {
@@ -9,6 +10,12 @@ pub fn reasons_for(text: Str) -> List<Text> {
   }
 
   []
+}
+
+// What `check` lists, as "LINE:COLUMN MESSAGE".
+pub fn listed(text: Str) -> List<Text> {
+  unmarked.remarks(instructions.read(text))
+    .map(remark => "{remark.place.line}:{remark.place.column} {remark.message}")
 }
 
 pub fn printed(text: Str) -> Text { sheet.text(instructions.read(text)) }
@@ -23,6 +30,16 @@ pub fn Capitals.apply(self, word: Str) -> Text {
     :first => word.first_bytes(1).upper_ascii() + word.trim_prefix(word.first_bytes(1))
     :upper => word.upper_ascii()
   }
+}
+
+// Each bit says whether one character is a capital, if it's a letter from A to Z.
+pub fn with_capitals(name: Str, bits: Int) -> Text {
+  var written = ""
+  for at, c in name.char_list() {
+    written.push_char(if (bits >> at) % 2 == 1 { c.upper_ascii() } else { c.lower_ascii() })
+  }
+
+  written
 }
 
 // What an editor or a word processor may leave where it breaks a word, or keeps it from breaking.

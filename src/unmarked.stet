@@ -1,37 +1,13 @@
 // Finds what mirroring will leave alone though it may depend on the hand.
 import unicode
-import ./direction { Opposites, Side }
+import ./direction { Side }
 import ./document { Piece, Remark }
 import ./instructions { Instructions }
 import ./layout
 import ./parts { Parts }
-
-// These can't be marked as they are, but they're directions all the same.
-const other_spellings: List<Text> = [
-  "anticlockwise", "acw", "lefthand", "righthand", "lefthanded", "righthanded", "lefty", "righty",
-  "leftside", "rightside",
-]
-
-// So are these. A last full stop may be the sentence's, so it's left out.
-const abbreviations: List<List<Char>> =
-  ["l/h", "r/h", "l.h", "r.h", "c.w", "c.c.w"].map(word => word.char_list())
-
-const markable: List<Text> = Opposites.all.flat_map(row => ["{row.left}", "{row.right}"])
-const spellings: List<List<Char>> = (markable + other_spellings).map(word => word.char_list())
-
-// These are listed whole even with spaces or hyphens in them, so that a writer marks all of one.
-const long_turns: List<List<Char>> =
-  (direction.reversing_prefixes + [""]).map(prefix => "{prefix}clockwise".char_list())
-
-table Kind    | label: Str {
-  direction   | "direction"
-  handed_part | "handed part"
-}
-
-// `start` and `end` count characters from the beginning of the instructions. `words` quotes all
-// that's between them, except that a name's quotation leaves out the braces of its direction marks.
-pub type Finding { start: Int, end: Int, kind: Kind, words: List<Char> }
-  where kind == :handed_part or words.size == end - start
+import ./unmarked/direction_words
+import ./unmarked/findings { Finding, Kind }
+import ./unmarked/promises { lists_abbreviations, lists_shared, lists_words }
 
 // A direction that a part's name may be spelled with, as in {LH}-100. `size` counts the whole mark.
 type DirectionMark { size: Size, word: Text, mirrored: Text }
@@ -46,14 +22,9 @@ const blank = '{'
 pub fn remarks(original: Instructions) -> List<Remark> {
   claim result.size == find(original).size
 
-  findings = find(original)
-  places = document.places_of(original.source, findings.map(finding => finding.start))
-  List.filled_by(findings.size, at => Remark { place: places[at], message: findings[at].message() })
-}
-
-fn Finding.message(self) -> Text {
-  on_one_line = Text.from_chars(@words).words().list().join(" ")
-  "unmarked {@kind.label} \"{on_one_line}\""
+  found = find(original)
+  places = document.places_of(original.source, found.map(finding => finding.start))
+  List.filled_by(found.size, at => Remark { place: places[at], message: found[at].message() })
 }
 
 // The findings are in the order of the text. Each sheet is searched as a whole, since what's listed
@@ -92,7 +63,7 @@ fn search_shared(
 fn search(text: [Char], marks: DirectionMarks, known: Parts) -> List<Finding> {
   claim lists_words(result, text, text.size) and lists_abbreviations(result, text, text.size)
 
-  direction_words(text) + abbreviated_directions(text) + handed_parts(text, marks, known)
+  direction_words.find(text) + handed_parts(text, marks, known)
 }
 
 fn longest_at_each_start(found: [Finding]) -> List<Finding> {
@@ -163,157 +134,14 @@ fn searched_text(piece: Piece, known: Parts) -> List<Char> {
   [blank] + List.filled(marked.text().char_count() - name.size - 2, blank) + name + [blank]
 }
 
-// A word is a run of letters, so there's a "left" in "left-arm" and none in "cleft".
-fn direction_words(text: [Char]) -> List<Finding> {
-  claim lists_words(result, text, text.size)
-
-  var found = List<Finding>(), start = 0
-  while start < text.size {
-    // The search never starts in the middle of a word.
-    invariant start == 0 or start > text.size or not unicode.is_letter(text[start - 1])
-
-    // Every direction word that it has passed is listed.
-    invariant lists_words(found, text, start)
-
-    turn_end = long_turn_end(text, start)
-    end = turn_end else word_end(text, start)
-    if turn_end is not none or is_direction(text[start..end]) {
-      found.push(Finding { start, end, kind: :direction, words: text[start..end] })
-    }
-
-    start = end + 1
-  }
-
-  found
-}
-
-fn word_end(text: [Char], start: Size) -> Size {
-  require start <= text.size
-  claim start <= result <= text.size
-  claim every at in start..result { unicode.is_letter(text[at]) }
-  claim result == text.size or not unicode.is_letter(text[result])
-
-  var end = start
-  while end < text.size and unicode.is_letter(text[end]) { end += 1 }
-  end
-}
-
-fn long_turn_end(text: [Char], start: Size) -> Size? {
-  require start <= text.size
-  claim if result is some(end) {
-    start <= end <= text.size and (end == text.size or not unicode.is_letter(text[end]))
-  }
-
-  for turn in long_turns {
-    end = spread_end(text, start, turn) else continue
-    if end == text.size or not unicode.is_letter(text[end]) { return end }
-  }
-
-  none
-}
-
-// Where the letters end, if they're at `start` with nothing but spaces and hyphens between them.
-fn spread_end(text: [Char], start: Size, letters: [Char]) -> Size? {
-  require start <= text.size
-  claim if result is some(end) { start <= end <= text.size }
-
-  var at = start
-  for letter in letters {
-    while start < at < text.size and direction.is_joiner(text[at]) { at += 1 }
-    if at == text.size or text[at].lower_ascii() != letter { return none }
-    at += 1
-  }
-
-  at
-}
-
-fn is_direction(word: [Char]) -> Bool {
-  claim if is_promised(word) { result }
-
-  prove knows_promised
-  not word.is_empty() and spellings.any(spelling => is_spelled(word, spelling))
-}
-
-fn is_spelled(word: [Char], spelling: [Char]) -> Bool {
-  claim result == (word.map(c => c.lower_ascii()) == spelling)
-
-  if word.size != spelling.size { return false }
-  for at, c in word {
-    if c.lower_ascii() != spelling[at] { return false }
-  }
-
-  true
-}
-
-fn abbreviated_directions(text: [Char]) -> List<Finding> {
-  claim lists_abbreviations(result, text, text.size)
-
-  var found = List<Finding>()
-  for start in 0..text.size {
-    // Every abbreviation that the search has passed is listed.
-    invariant lists_abbreviations(found, text, start)
-
-    invariant every finding in found { finding.kind == :direction and finding.start < start }
-
-    end = abbreviation_end(text, start) else continue
-
-    // The "C.W" in "C.C.W" isn't listed again.
-    if found.last() is some(last) and end <= last.end { continue }
-    found.push(Finding { start, end, kind: :direction, words: text[start..end] })
-  }
-
-  found
-}
-
-fn abbreviation_end(text: [Char], start: Size) -> Size? {
-  require start < text.size
-  claim if result is some(end) { start <= end <= text.size }
-  claim every end in start + 1..=text.size {
-    if is_abbreviation(text, start, end) { result is some(longest) and end <= longest }
-  }
-
-  if text.get(start + 1) is not some('.' | '/') { return none }
-  if start > 0 and unicode.is_letter(text[start - 1]) { return none }
-
-  prove knows_abbreviations
-  abbreviations.filter_map(spelling => wrapped_end(text, start, spelling)).max()
-}
-
-// Where the spelling ends, if it's at `start` and no letter follows it. A line may have been
-// wrapped after a slash or a full stop.
-fn wrapped_end(text: [Char], start: Size, spelling: [Char]) -> Size? {
-  require start <= text.size
-  claim if result is some(end) { start <= end <= text.size }
-  claim if stands_alone(text, start, start + spelling.size)
-      and text[start..start + spelling.size].map(c => c.lower_ascii()) == spelling
-      and spelling.all(c => c > ' ') {
-    result == start + spelling.size
-  }
-
-  var at = start
-  for c in spelling {
-    if at > start and text[at - 1] is '.' | '/' { at += line_break_size(text[at..]) }
-    if at == text.size or text[at].lower_ascii() != c { return none }
-    at += 1
-  }
-
-  if at < text.size and unicode.is_letter(text[at]) { none } else { at }
-}
-
-// It takes in the spaces on both sides of the break, and is 0 unless the text begins with just one.
-fn line_break_size(text: [Char]) -> Size {
-  claim result <= text.size
-
-  size = text.find_where(c => c is not ' ' | '\t' | '\r' | '\n') else text.size
-  if text[..size].count(c => c == '\n') == 1 { size } else { 0 }
-}
-
 // A fixed direction is left out, and so is one in a passage, since those are as the writer wants
 // them.
 fn direction_marks(original: Instructions) -> DirectionMarks {
   // Most files have no name that a direction could spell, and needn't pay for this.
   names = original.known.handed_names().map(name => as_compared(name.char_list()))
-  if not names.any(name => markable.any(word => name.contains(word))) { return DirectionMarks() }
+  if not names.any(name => direction_words.markable.any(word => name.contains(word))) {
+    return DirectionMarks()
+  }
 
   var marks = DirectionMarks(), start = 0
   for at, piece in original.pieces {
@@ -456,87 +284,12 @@ fn is_inside_word(own: Char, beside: Char) -> Bool {
 
 fn is_letter_or_digit(c: Char) -> Bool { unicode.is_letter(c) or unicode.is_digit(c) }
 
-// The words that README.md promises to list. They're written out, and not taken from `spellings`.
-const promised: List<List<Char>> = """
-  left right leftmost rightmost leftward rightward leftwards rightwards clockwise counterclockwise
-  cw ccw lh rh lhs rhs laf raf lhf rhf lsf rsf anticlockwise acw lefthand righthand lefthanded
-  righthanded lefty righty leftside rightside
-  """.words()
-  .map(word => word.char_list())
-
-const promised_abbreviations: List<List<Char>> =
-  "l/h r/h l.h r.h c.w c.c.w".words().map(word => word.char_list())
-
-const knows_promised: Bool = promised.all(word => not word.is_empty() and spellings.has(word))
-
-const knows_abbreviations: Bool = promised_abbreviations.all(
-  word => abbreviations.has(word)
-    and word.size > 1
-    and word[1] is '.' | '/'
-    and word.all(c => c > ' ')
-)
-
 // Each direction word or abbreviation on this hand's sheet is inside a finding, unless it's in a
 // passage.
 spec fn lists_every_direction(found: [Finding], original: Instructions, hand: Side) -> Bool {
   lists_shared(found, searched_sheet(original, hand), searched_sheet(original, none))
 }
 
-spec fn lists_shared(found: [Finding], text: [Char], shared: [Char]) -> Bool {
-  every start in 0..min(text.size, shared.size) {
-    every end in start + 1..=text.size {
-      if not shared[start].is_space()
-          and ((is_word(text, start, end) and is_promised(text[start..end]))
-            or is_abbreviation(text, start, end)) {
-        any finding in found { covers(finding, start, end) }
-      }
-    }
-  }
-}
-
-// Each direction word that starts before `limit` is inside a finding.
-spec fn lists_words(found: [Finding], text: [Char], limit: Int) -> Bool {
-  every start in 0..min(limit, text.size) {
-    every end in start + 1..=text.size {
-      if is_word(text, start, end) and is_promised(text[start..end]) {
-        any finding in found { covers(finding, start, end) }
-      }
-    }
-  }
-}
-
-// So is each abbreviation.
-spec fn lists_abbreviations(found: [Finding], text: [Char], limit: Int) -> Bool {
-  every start in 0..min(limit, text.size) {
-    every end in start + 1..=text.size {
-      if is_abbreviation(text, start, end) {
-        any finding in found { covers(finding, start, end) }
-      }
-    }
-  }
-}
-
-spec fn is_word(text: [Char], start: Int, end: Int) -> Bool {
-  stands_alone(text, start, end) and every at in start..end { unicode.is_letter(text[at]) }
-}
-
-spec fn is_abbreviation(text: [Char], start: Int, end: Int) -> Bool {
-  stands_alone(text, start, end)
-    and promised_abbreviations.has(text[start..end].map(c => c.lower_ascii()))
-}
-
-spec fn stands_alone(text: [Char], start: Int, end: Int) -> Bool {
-  0 <= start < end <= text.size
-    and (start == 0 or not unicode.is_letter(text[start - 1]))
-    and (end == text.size or not unicode.is_letter(text[end]))
-}
-
-spec fn is_promised(word: [Char]) -> Bool { promised.has(word.map(c => c.lower_ascii())) }
-
 spec fn takes_in(longer: Finding, finding: Finding) -> Bool {
   longer.start == finding.start and longer.kind == finding.kind and longer.end >= finding.end
-}
-
-spec fn covers(finding: Finding, start: Int, end: Int) -> Bool {
-  finding.kind == :direction and finding.start <= start and end <= finding.end
 }

@@ -1,61 +1,8 @@
 import server/scenarios { CommandResult, run_command, write_file }
-import ./helpers { Capitals, Sheets, breaks, either_hand, line_for }
+import ./helpers { Capitals, Sheets, breaks, either_hand, line_for, listed, with_capitals }
 import ./main { with_tool }
 import ./sheet
 import ./words
-
-fn listed(text: Str) -> List<Text> {
-  remarks(instructions.read(text))
-    .map(remark => "{remark.place.line}:{remark.place.column} {remark.message}")
-}
-
-test "every word that could be marked is listed when it isn't" {
-  word = direction.Word {
-    opposites: each(direction.Opposites.all),
-    side: each(direction.Side.all),
-    casing: each(direction.Casing.all),
-  }.text()
-
-  expect listed("é “{word}”") == ["1:4 unmarked direction \"{word.cut('-').0}\""]
-  expect listed("\{{word}} \{fixed {word}}") == []
-}
-
-test "each word that README.md promises is listed" {
-  promised = words.opposites.flat_map(((left, right)) => [left, right]) + words.other_spellings
-  word = each(Capitals.all).apply(each(promised))
-  expect listed("Go {word}.") == ["1:4 unmarked direction \"{word.cut('-').0}\""]
-}
-
-test "no direction that a mirror leaves alone is listed" {
-  expect listed(each(words.unhanded)) == []
-}
-
-test "words are found beside marks, hyphens and digits, and in other spellings" {
-  expect listed("\{left}/right\r\ncounter-clockwise LH2 Anticlockwise \{\{left}}") == [
-    `1:8 unmarked direction "right"`,
-    `2:1 unmarked direction "counter-clockwise"`,
-    `2:19 unmarked direction "LH"`,
-    `2:23 unmarked direction "Anticlockwise"`,
-    `2:39 unmarked direction "left"`,
-  ]
-}
-
-test "a turn is listed whole, wherever it has spaces or hyphens" {
-  gap = each("", "-", " ", " - ", "\u{2011}", "\u{ad}")
-  prefix = each("", "Counter{gap}", "anti{gap}", "CONTRA{gap}")
-  turn = "{prefix}clock{each("", gap)}wise"
-  expect listed("Go - {turn}-") == ["1:6 unmarked direction \"{turn}\""]
-}
-
-test "only a whole prefix is listed with a turn" {
-  expect listed("encounter clockwise") == [`1:11 unmarked direction "clockwise"`]
-  expect listed("counter, clockwise") == [`1:10 unmarked direction "clockwise"`]
-  expect listed("counter-sink the clock wisely, anti") == []
-}
-
-test "longer words, and directions that a mirror doesn't change, aren't listed" {
-  expect listed("upright bright cleft leftover rafter leftö front top up") == []
-}
 
 test "a direction in a measured part's name is listed unless the part is paired" {
   text = `{1 in from the top edge of the left post} {width left post = 2 in}`
@@ -112,10 +59,6 @@ test "just the unmarked words and parts are listed, each where it is" (items: Li
   expect listed(text) == expected
 }
 
-test "a turn that's wrapped at the end of a line is listed" {
-  expect listed("Swing the hook clock-\nwise.") == [`1:16 unmarked direction "clock- wise"`]
-}
-
 test "a paired part's name that's wrapped at the end of a line is listed" {
   expect listed("\{pair inner arm | outer arm}\nFit the inner\narm.")
     == [`2:9 unmarked handed part "inner arm"`]
@@ -164,16 +107,6 @@ test "a measured name with no pair is searched just as prose is" (tokens: List<T
   expect listed("{declarations}\{{distance}}") == listed("{declarations} {distance}")
 }
 
-// Each bit says whether one character is a capital, if it's a letter from A to Z.
-fn with_capitals(name: Str, bits: Int) -> Text {
-  var written = ""
-  for at, c in name.char_list() {
-    written.push_char(if (bits >> at) % 2 == 1 { c.upper_ascii() } else { c.lower_ascii() })
-  }
-
-  written
-}
-
 test "a name with two letters is listed in any capitals, and any other in its own" {
   (name, letters) =
     each(("Arm", 3), ("LA-1", 2), ("a b", 2), ("Äb", 2), ("A", 1), ("a1", 1), ("1-B", 1), ("12", 0))
@@ -204,28 +137,6 @@ test "only the capitals of A to Z are passed over, and only in what's listed" {
   pair = `{pair Äb | inner arm} `
   expect listed(pair + "äb, Inner arms") == []
   expect instructions.read(pair + `{part Inner arm}`) fails document.Refused { reasons: [_] }
-}
-
-test "an abbreviation is listed once, in any capitals, without its last full stop" {
-  word = each(words.abbreviations)
-  written = with_capitals(word, each(0..2.pow(word.size)))
-  expect listed("{each(" ", "2", ".")}{written}{each("", ".", "2", ".arm")}")
-    == ["1:2 unmarked direction \"{written}\""]
-}
-
-test "a spelling that touches a letter, or is fixed, isn't listed, and it can't be flipped" {
-  word = each("leftside", "rightside", "L/H", "R/H", "L.H", "R.H", "C.W")
-  expect listed("a{word} é{word} {word}s {word}é \{fixed {word}} \{fixed {word}.}") == []
-  expect instructions.read("\{{word}{each("", ".")}}") fails document.Refused { reasons: [_] }
-}
-
-test "an abbreviation is listed where it's wrapped, but not where it's spaced out" {
-  word = each(words.abbreviations)
-  at = 2 * each(1..=word.size / 2)
-  (start, end) = (word[..at], word[at..])
-  expect listed("Go {start}{each("\n", " \r\n  ")}{end}")
-    == ["1:4 unmarked direction \"{start} {end}\""]
-  expect listed("{word[..word.size - 1]}{each(" ", "\n\n")}{word[word.size - 1..]}") == []
 }
 
 test "an abbreviation hides nothing that's next to it" {
@@ -390,27 +301,6 @@ test "a name is hidden only if one of its ends is in the middle of a word or a n
 test "a mark at a name's end counts as its letters, and a hyphen at its start as a sign" {
   expect listed("\{pair arm LH | -1}\narm \{LH}s, arm \{LH}), A-1")
     == [`2:12 unmarked handed part "arm LH"`, `2:24 unmarked handed part "-1"`]
-}
-
-test "the factory's own words for a hand are listed" with scenarios {
-  input = """
-    LSF sofa, L/H arm, r.h. post, Leftside.
-    Turn C.C.W. then C.W
-    L-bracket, L/R, LeftArm, 5 gal/h, rail/hook, \{fixed R/H} thread
-
-    """
-  stdout = """
-    -:1:1: warning: unmarked direction "LSF"
-    -:1:11: warning: unmarked direction "L/H"
-    -:1:20: warning: unmarked direction "r.h"
-    -:1:31: warning: unmarked direction "Leftside"
-    -:2:6: warning: unmarked direction "C.C.W"
-    -:2:18: warning: unmarked direction "C.W"
-
-    """
-  with_tool(() => {
-    expect run_command("check -", input: input) == CommandResult { exit_code: 1, stdout }
-  })
 }
 
 test "a paired part is listed in other capitals, unless it has only one letter" with scenarios {
