@@ -79,6 +79,8 @@ proof fn lines_are_whole(pieces: [Piece]) {
   rest = pieces[first.size..]
   lines_are_whole(rest)
   prove every piece in first { piece.place.line == pieces[0].place.line }
+
+  // Since lines ascend, the first one doesn't come back.
   prove every piece in rest { pieces[0].place.line < piece.place.line }
   prove every line in rest.chunks_by(piece => piece.place.line) { rest.has(line[0]) }
 }
