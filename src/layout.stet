@@ -3,7 +3,8 @@
 import ./direction { Direction, Side }
 import ./document { Piece }
 
-// Whether this hand's sheet drops the line, where it would otherwise be left blank by its marks.
+// Whether this hand's sheet drops the line. One that only declares things, or opens or closes a
+// passage, leaves no blank line behind.
 pub fn is_unprinted(line: [Piece], hand: Side?) -> Bool {
   line.any(is_silent) and line.all(piece => not piece.is_for(hand) or is_printed_blank(piece))
 }
